@@ -1,0 +1,15 @@
+# Notes
+
+## Open questions about the spec
+- **What is a "letter group"?** It's taken to be a letter of several keystrokes, such as `ch`. The outline has no headings that gather letters.
+- **Do capitals count?** They're ignored, since place names begin with one. So a spelling in which `Q` and `q` are different letters can't be described, and `I` always goes with `i`, even in Turkish.
+- **What about characters that aren't listed?** A letter, digit or accent sorts after all the listed letters, and is pointed out. Spaces and punctuation are skipped, unless they're listed.
+- **May an order be saved while the trusted lists disagree with it?** Yes, since a list can be the one that's wrong.
+
+## Rules that must always hold
+1. A word is always split by taking the longest listed letter first, from the left.
+2. Variants only break a tie between words whose base letters match throughout.
+3. Rearranging never loses a letter or lists one twice, and the index never loses a word.
+4. I'm told that the trusted lists agree with my order only if they do, and every pair that disagrees is shown.
+5. If the trusted lists demand a circular order, I see word pairs that really form a circle. Otherwise I'm shown no circle.
+6. The table that I save opens again as the same order, and saving never damages it or silently replaces someone else's.
