@@ -1,0 +1,28 @@
+// Outlines written on one line, for tests. In "a/á/à b ch", á and à are variants of a.
+import ./outline { Outline, Row }
+
+pub fn outline_of(notation: Str) -> Outline {
+  var built = Outline.new()
+  for family in notation.words() {
+    for at, spelling in family.split('/').list() {
+      built.insert(built.rows.size, Row { spelling, is_variant: at > 0 }) catch e {
+        panic("{e.spelling} is listed twice")
+      }
+    }
+  }
+
+  built
+}
+
+pub fn notation_of(shown: Outline) -> Text {
+  var notation = ""
+  for at, row in shown.rows {
+    if at > 0 {
+      notation.add(if row.is_variant { "/" } else { " " })
+    }
+
+    notation.add(row.spelling)
+  }
+
+  notation
+}

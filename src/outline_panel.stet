@@ -1,0 +1,24 @@
+// The panel in which the editor arranges the letters.
+import extra/term_ui as ui
+import extra/tui { Run, Style }
+import ./app { App }
+import ./outline { Outline }
+
+pub fn show(edit app: App) {
+  ui.panel("Outline", width: :fixed(20), height: :fill, () => {
+    selected = ui.list("outline", app.outline.rows.size, app.selected, row => {
+      ui.styled_text(row_runs(app.outline, row), wraps: false)
+    })
+
+    app.select(selected)
+  })
+}
+
+fn row_runs(letters: Outline, at: Size) -> List<Run> {
+  row = letters.rows[at]
+  margin = if row.is_variant { "    └ " } else { "{letters.position_of(at)} ".pad_start(4) }
+  [
+    Run { text: margin, style: Style { dim: true } },
+    Run { text: row.spelling, style: Style { bold: not row.is_variant } },
+  ]
+}
