@@ -1,5 +1,5 @@
 // The state of the workshop, and what the editor can do to it. It knows nothing about the screen.
-import ./outline { Outline }
+import ./outline { Move, Outline }
 
 pub type App { pub readonly outline: Outline, pub readonly selected: Size = 0 }
 
@@ -9,4 +9,8 @@ pub fn App.select(edit self, row: Size) {
   require row < @outline.rows.size or row == 0
 
   @selected = row
+}
+
+pub fn App.move(edit self, how: Move) {
+  if not @outline.rows.is_empty() { @selected = @outline.move(@selected, how) }
 }

@@ -61,3 +61,97 @@ pub fn Outline.position_of(self, row: Size) -> Size {
 
   @rows[..row + 1].count(above => not above.is_variant)
 }
+
+// Returns the row after the last one of this row's family.
+pub fn Outline.family_end(self, row: Size) -> Size {
+  require row < @rows.size
+  claim row < result <= @rows.size
+  claim result == @rows.size or not @rows[result].is_variant
+  claim every between in row + 1..result { @rows[between].is_variant }
+
+  var end = row + 1
+  while end < @rows.size and @rows[end].is_variant { end += 1 }
+  end
+}
+
+// A letter moves a whole family at a time, and takes its variants along. A variant moves one row at
+// a time, and so may pass into the next family.
+pub type Move = up | down | nest | unnest
+
+// Returns the row that the moved spelling ends up in. A move that has nowhere to go does nothing.
+pub fn Outline.move(edit self, row: Size, how: Move) -> Size {
+  require row < @rows.size
+  claim every spelling: Text {
+    times_listed(@rows, spelling) == times_listed(old @rows, spelling)
+  }
+
+  claim @rows.size == old @rows.size
+  claim result < @rows.size and @rows[result].spelling == (old @rows)[row].spelling
+
+  match how {
+    :up => @move_up(row)
+    :down => @move_down(row)
+    :nest => @nest(row)
+    :unnest => @unnest(row)
+  }
+}
+
+fn Outline.move_up(edit self, row: Size) -> Size {
+  require row < @rows.size
+
+  if @rows[row].is_variant {
+    if row == 1 { return row }
+    exchange(edit @rows, row - 1, row, row + 1)
+    return row - 1
+  }
+
+  if row == 0 { return row }
+  previous = @base_of(row - 1)
+  exchange(edit @rows, previous, row, @family_end(row))
+  previous
+}
+
+fn Outline.move_down(edit self, row: Size) -> Size {
+  require row < @rows.size
+
+  if @rows[row].is_variant {
+    if row + 1 == @rows.size { return row }
+    exchange(edit @rows, row, row + 1, row + 2)
+    return row + 1
+  }
+
+  next = @family_end(row)
+  if next == @rows.size { return row }
+  end = @family_end(next)
+  exchange(edit @rows, row, next, end)
+  row + (end - next)
+}
+
+// Makes a letter, and any variants that it has, into variants of the letter above.
+fn Outline.nest(edit self, row: Size) -> Size {
+  require row < @rows.size
+
+  if row > 0 { @rows[row].is_variant = true }
+  row
+}
+
+// Makes a variant into a letter, just after the family that it leaves.
+fn Outline.unnest(edit self, row: Size) -> Size {
+  require row < @rows.size
+
+  if not @rows[row].is_variant { return row }
+  end = @family_end(row)
+  exchange(edit @rows, row, row + 1, end)
+  @rows[end - 1].is_variant = false
+  end - 1
+}
+
+// Exchanges two neighboring runs of rows, `start..middle` and `middle..end`.
+fn exchange(edit rows: List<Row>, start: Size, middle: Size, end: Size) {
+  require start <= middle <= end <= rows.size
+  claim every spelling: Text {
+    times_listed(rows, spelling) == times_listed(old rows, spelling)
+  }
+
+  rows = rows[..start] + rows[middle..end] + rows[start..middle] + rows[end..]
+}

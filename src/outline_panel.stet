@@ -11,7 +11,19 @@ pub fn show(edit app: App) {
     })
 
     app.select(selected)
+    move_keys(edit app)
   })
+}
+
+// Some terminals don't report Shift with an arrow, so K and J move a row too.
+fn move_keys(edit app: App) {
+  if ui.is_pressed(:char('K'), help: "up") or ui.is_pressed(:up, mods: :shift) { app.move(:up) }
+  if ui.is_pressed(:char('J'), help: "down") or ui.is_pressed(:down, mods: :shift) {
+    app.move(:down)
+  }
+
+  if ui.is_pressed(:right, help: "nest") { app.move(:nest) }
+  if ui.is_pressed(:left, help: "unnest") { app.move(:unnest) }
 }
 
 fn row_runs(letters: Outline, at: Size) -> List<Run> {
