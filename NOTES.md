@@ -13,3 +13,9 @@
 4. I'm told that the trusted lists agree with my order only if they do, and every pair that disagrees is shown.
 5. If the trusted lists demand a circular order, I see word pairs that really form a circle. Otherwise I'm shown no circle.
 6. The table that I save opens again as the same order, and saving never damages it or silently replaces someone else's.
+
+## Other rules
+- A new table starts with a to z.
+- A letter moves past whole families, and takes its variants along. A variant moves a row at a time, and may pass into the next family.
+- Nesting a letter nests its variants too. Deleting a letter makes its first variant the letter.
+- If one of several spellings that are added together is refused, none is added.

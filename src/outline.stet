@@ -1,7 +1,5 @@
 // The outline: a language's letters in order, each followed by its variants.
-
-// How a letter or a variant is typed. It may take several keystrokes, as "ch" does.
-pub type Spelling = Text where it.size > 0
+import ./spellings { Spelling }
 
 // A variant belongs to the nearest letter above it. A letter and its variants are a *family*.
 pub data Row { spelling: Spelling, is_variant: Bool = false }
@@ -42,6 +40,33 @@ pub fn Outline.insert(edit self, at: Size, take row: Row) {
   }
 
   @rows.insert(at, row)
+}
+
+// If a letter that has variants is removed, the first of them takes its place as the letter.
+pub fn Outline.remove(edit self, row: Size) {
+  require row < @rows.size
+  claim every spelling: Text {
+    times_listed(@rows, spelling)
+      == if spelling == (old @rows)[row].spelling { 0 } else { times_listed(old @rows, spelling) }
+  }
+
+  removed = @rows.remove(row)
+  if not removed.is_variant and row < @rows.size { @rows[row].is_variant = false }
+}
+
+// Lists the spellings after a row, and returns the row of the last one. Letters go after the row's
+// whole family, so that they don't take over its variants. If one is refused, none is added.
+pub fn Outline.add_after(edit self, row: Size, added: [Spelling], as_variants: Bool) -> Size {
+  require not added.is_empty(), row < @rows.size or (@rows.is_empty() and not as_variants)
+
+  start = if @rows.is_empty() { 0 } else if as_variants { row + 1 } else { @family_end(row) }
+  var longer = self
+  for at, spelling in added {
+    longer.insert(start + at, Row { spelling, is_variant: as_variants })
+  }
+
+  self = longer
+  start + added.size - 1
 }
 
 // Returns the row of the letter that this row sorts with. A letter sorts with itself.

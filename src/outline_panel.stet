@@ -3,6 +3,7 @@ import extra/term_ui as ui
 import extra/tui { Run, Style }
 import ./app { App }
 import ./outline { Outline }
+import ./spellings
 
 pub fn show(edit app: App) {
   ui.panel("Outline", width: :fixed(20), height: :fill, () => {
@@ -12,6 +13,9 @@ pub fn show(edit app: App) {
 
     app.select(selected)
     move_keys(edit app)
+    if ui.is_pressed(:char('a'), help: "add") { app.open(:add_letters) }
+    if ui.is_pressed(:char('v'), help: "variant") { app.open(:add_variants) }
+    if ui.is_pressed(:char('d'), help: "delete") or ui.is_pressed(:delete) { app.remove() }
   })
 }
 
@@ -31,6 +35,6 @@ fn row_runs(letters: Outline, at: Size) -> List<Run> {
   margin = if row.is_variant { "    └ " } else { "{letters.position_of(at)} ".pad_start(4) }
   [
     Run { text: margin, style: Style { dim: true } },
-    Run { text: row.spelling, style: Style { bold: not row.is_variant } },
+    Run { text: spellings.label(row.spelling), style: Style { bold: not row.is_variant } },
   ]
 }

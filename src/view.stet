@@ -1,6 +1,7 @@
 // What the screen shows, and what each key does.
 import extra/term_ui as ui
 import ./app { App }
+import ./dialogs
 import ./outline_panel
 
 // This runs again after every key, so the state changes only inside a handler.
@@ -8,4 +9,5 @@ pub fn show(edit app: App) {
   outline_panel.show(edit app)
   if ui.is_pressed(:char('q'), help: "quit") { ui.quit() }
   ui.key_help()
+  dialogs.show(edit app)
 }

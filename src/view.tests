@@ -40,3 +40,36 @@ test "Right nests a row, and Left unnests it" {
 }
 
 test "an empty outline has nothing to move" { expect arranged("", "JK{right}{left}") == "" }
+
+test "a adds letters after the selected family, and v adds variants to it" {
+  expect arranged("c/ç d", "aCh cz\r") == "c/ç ch cz d"
+  expect arranged("a/à b", "vá â\r") == "a/á/â/à b"
+  expect arranged("", "ax y\rK") == "y x"
+}
+
+test "a space by itself is listed, and can be seen" {
+  var app = App.new(outline_of("a"))
+  expect press(edit app, "a \r").contains("2 ␣") and app.outline.rows[1].spelling == " "
+}
+
+test "if one spelling is refused, none is added and the dialog says why" {
+  (notation, keys, reason) = each(
+    ("a b", "ach B\r", "b would be listed twice"),
+    ("a b", "ach ch\r", "ch would be listed twice"),
+    ("", "vá\r", "Add a letter to nest it under first"),
+  )
+  var app = App.new(outline_of(notation))
+  expect press(edit app, keys).contains(reason) and notation_of(app.outline) == notation
+}
+
+test "Escape or an empty answer adds nothing" {
+  var app = App.new(outline_of("a"))
+  _ = press(edit app, each("ach\x1b", "a\r"))
+  expect app.dialog is :closed and notation_of(app.outline) == "a"
+}
+
+test "d deletes one row, and a letter's first variant takes its place" {
+  expect arranged("a e/é/è", "{down}d") == "a é/è"
+  expect arranged("a e/é/è", "{down}{down}d") == "a e/è"
+  expect arranged("a b", "{down}ddd") == ""
+}

@@ -1,0 +1,26 @@
+// How letters are typed, compared and shown.
+import unicode
+
+// How a letter or a variant is typed. It may take several keystrokes, as "ch" does.
+pub type Spelling = Text where it.size > 0
+
+// The form in which spellings and words are matched. It's in lower case, and an accented letter is
+// the same whether it was typed as one character or two.
+pub fn fold(text: Str) -> Text { unicode.nfc(unicode.lower_simple(unicode.nfc(text))) }
+
+// Returns none for an empty text, or one that has a control character.
+pub fn parse(typed: Str) -> Spelling? {
+  if typed.chars.any(char => char.is_unsafe_to_print()) { return none }
+  Spelling.of(fold(typed))
+}
+
+// Makes a space visible.
+pub fn label(spelling: Str) -> Text { spelling.replace(" ", "␣") }
+
+expect parse("Ch") == "ch"
+expect parse("A\u{301}") == "á"
+expect parse("") is none and parse("a\tb") is none
+
+test "a spelling that's typed again is the same spelling" (typed: Text) {
+  if parse(typed) is some(spelling) { expect parse(spelling) == spelling }
+}
