@@ -1,0 +1,32 @@
+import ./notation { outline_of }
+
+// Returns the pieces with dots between them, and any that's unlisted in brackets.
+fn dotted(notation: Str, word: Str) -> Text {
+  letters = outline_of(notation)
+  split(letters, word)
+    .map(piece => match piece.unit {
+      :listed(row) => "{letters.rows[row].spelling}"
+      :unlisted(char) => "[{char}]"
+    })
+    .join(".")
+}
+
+test "the longest letter is taken, wherever it stands in the outline" {
+  expect dotted(each("d dz dzs s z", "dzs dz d z s", "z/dzs s/dz d"), "dzsdzds") == "dzs.dz.d.s"
+}
+
+test "a word is split from the left, even if a longer letter begins later" {
+  expect dotted("a b c d ab bcd", "abcd") == "ab.c.d"
+  expect dotted("l ll", "lll") == "ll.l"
+}
+
+test "the start of a longer letter isn't enough" {
+  expect dotted("c h s sch", "scsch") == "s.c.sch"
+  expect dotted("ch", "c") == "[c]"
+}
+
+test "a character that isn't listed is a piece by itself" {
+  expect dotted("g n ng", "n-gé字") == "n.[-].g.[é].[字]"
+  expect dotted("c h c'h", "c'h'") == "c'h.[']"
+  expect dotted("a", "") == ""
+}
