@@ -1,0 +1,96 @@
+// The order that an outline gives to words.
+import unicode
+import ./outline { Outline }
+import ./spellings
+import ./splitting { Unit }
+
+// A letter's place in the order, where lower comes first. For a listed spelling, it's the row.
+// Unlisted characters follow the last row, in Unicode's order.
+pub type Rank = Size
+
+// A word's letters: `forms` as they're written, and `bases` with each variant replaced by the
+// letter that it's nested under.
+pub data SortKey { bases: List<Rank>, forms: List<Rank> } where bases.size == forms.size
+
+// What decides between two words: the base letters at a position, one word running out, the
+// variants at a position, or nothing.
+pub type Difference = base(Size) | length | variant(Size) | tie
+
+pub fn sort_key(letters: Outline, word: Str) -> SortKey {
+  claim every at, form in result.forms {
+    result.bases[at] == if form < letters.rows.size { letters.base_of(form) } else { form }
+  }
+
+  pieces = splitting.split(letters, spellings.fold(word))
+  forms = pieces.filter_map(piece => rank_of(letters, piece.unit))
+  bases = forms.map(form => if form < letters.rows.size { letters.base_of(form) } else { form })
+  SortKey { bases, forms }
+}
+
+// Whether a character is passed over when it isn't listed, as spaces and punctuation are.
+pub fn is_skipped(char: Char) -> Bool {
+  unicode.is_punctuation_or_symbol(char)
+    or unicode.is_default_ignorable(char)
+    or unicode.category(char) is :space_separator | :control
+}
+
+fn rank_of(letters: Outline, unit: Unit) -> Rank? {
+  match unit {
+    :listed(row) => row
+    :unlisted(char) => if is_skipped(char) { none } else { letters.rows.size + Int(char) }
+  }
+}
+
+// Whether the lists agree before `at`, and `a` then runs out or has the lower rank.
+spec fn wins_at(a: [Int], b: [Int], at: Int) -> Bool {
+  0 <= at <= a.size
+    and at < b.size
+    and (every i in 0..at { a[i] == b[i] })
+    and (at == a.size or a[at] < b[at])
+}
+
+// Dictionary order.
+spec fn precedes(a: [Int], b: [Int]) -> Bool {
+  any at in 0..=a.size { wins_at(a, b, at) }
+}
+
+pub fn SortKey.is_before(self, other: SortKey) -> Bool {
+  claim if @bases != other.bases { result == precedes(@bases, other.bases) }
+  claim if @bases == other.bases { result == precedes(@forms, other.forms) }
+
+  match @difference(other) {
+    :base(at) => @bases[at] < other.bases[at]
+    :length => @bases.size < other.bases.size
+    :variant(at) => @forms[at] < other.forms[at]
+    :tie => false
+  }
+}
+
+pub fn SortKey.difference(self, other: SortKey) -> Difference {
+  claim (result is :variant(_) | :tie) == (@bases == other.bases)
+
+  if first_mismatch(@bases, other.bases) is some(at) { return :base(at) }
+  if @bases.size != other.bases.size { return :length }
+  if first_mismatch(@forms, other.forms) is some(at) { :variant(at) } else { :tie }
+}
+
+// Returns the first position at which both lists have a rank, and those differ.
+pub fn first_mismatch(a: [Rank], b: [Rank]) -> Size? {
+  for at in 0..min(a.size, b.size) {
+    if a[at] != b[at] { return at }
+  }
+
+  none
+}
+
+// Returns the keys' positions in sorted order. Words that tie stay in the order that they came in.
+pub fn sorted_positions(keys: [SortKey]) -> List<Size> {
+  claim result.size == keys.size and every at in 0..keys.size { result.has(at) }
+  claim every later in 0..result.size {
+    every earlier in 0..later { not keys[result[later]].is_before(keys[result[earlier]]) }
+  }
+
+  var positions = List.filled_by(keys.size, at => Size(at))
+  positions.sort_with((a, b) => keys[a].is_before(keys[b]))
+  positions
+}

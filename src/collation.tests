@@ -1,0 +1,42 @@
+import ./notation { outline_of }
+
+// The words are separated by commas.
+fn sorted(notation: Str, words: Str) -> Text {
+  letters = outline_of(notation)
+  listed = words.split(',').list()
+  sorted_positions(listed.map(word => sort_key(letters, word))).map(at => listed[at]).join(",")
+}
+
+test "a letter of several keystrokes counts as one" {
+  expect sorted("a c h i z", "cz,cha,ci") == "cha,ci,cz"
+  expect sorted("a c ch h i z", "cz,cha,ci") == "ci,cz,cha"
+  expect sorted("a c h ch i z", "ia,cha,ha") == "ha,cha,ia"
+}
+
+test "a variant doesn't count while any base letter differs" {
+  expect sorted("a/á b c", "ac,áb") == "áb,ac"
+  expect sorted("a/á b c", "aba,áb") == "áb,aba"
+  expect sorted("a á b c", "áb,ac") == "ac,áb"
+}
+
+test "variants break a tie from the left, in the outline's order" {
+  expect sorted("c e/é o/ô t", "côté,côte,coté,cote") == "cote,coté,côte,côté"
+  expect sorted("a/à/á", "á,à,a") == "a,à,á"
+}
+
+test "a variant may be longer or shorter than its letter" {
+  expect sorted("a/aa b", "ab,aab,aa") == "aa,ab,aab"
+  expect sorted("a s ss/ß t", "aßa,asst,assa,ast") == "ast,assa,aßa,asst"
+}
+
+test "capitals and the way an accent was typed don't count, and ties keep their order" {
+  expect sorted("a á b ch", "CHa,B,A\u{301},b,Ab,á") == "Ab,A\u{301},á,B,b,CHa"
+}
+
+test "spaces and punctuation are skipped unless they're listed, but they part a letter group" {
+  expect sorted("a b c", "a-c,a b,aa") == "aa,a b,a-c"
+  expect sorted("- a b c", "aa,a-c") == "a-c,aa"
+  expect sorted("g ng m n", "n-g,m,ng") == "ng,m,n-g"
+}
+
+expect sorted("z a", "é,2,b,a,z,") == ",z,a,2,b,é"
