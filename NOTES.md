@@ -19,3 +19,5 @@
 - A letter moves past whole families, and takes its variants along. A variant moves a row at a time, and may pass into the next family.
 - Nesting a letter nests its variants too. Deleting a letter makes its first variant the letter.
 - If one of several spellings that are added together is refused, none is added.
+- Variants break a tie at the first place, from the left, where they differ. Words that still tie stay in their file's order.
+- A skipped character still parts a letter group, so `n-g` isn't `ng`.

@@ -1,22 +1,43 @@
 // The state of the workshop, and what the editor can do to it. It knows nothing about the screen.
 import unicode
+import ./index
 import ./outline { Move, Outline }
 import ./spellings { Spelling }
+import ./word_list { WordList }
+
+pub data Lists { sample: WordList = WordList {} }
 
 pub type Dialog = closed | add_letters | add_variants
 
 // What the editor is told about the last thing that they did.
 pub type Notice = blank | warning(Text)
 
+// The interface copies this for each key, so the parts that can be large are Frozen.
 pub type App {
   pub readonly outline: Outline,
   pub readonly selected: Size = 0,
+  pub readonly lists: Frozen<Lists>,
+  pub readonly index: Frozen<List<index.Entry>>,
+  // Counts the changes to the outline.
+  pub readonly revision: Int = 0,
   pub readonly dialog: Dialog = :closed,
   pub readonly notice: Notice = :blank,
   pub typed: Text = "",
 }
 
-pub fn App.new(take letters: Outline) -> App { App { outline: letters } }
+pub fn App.new(take letters: Outline, take lists: Lists = Lists {}) -> App {
+  sorted = index.sort(letters, lists.sample.words)
+  App { outline: letters, lists: Frozen.of(lists), index: Frozen.of(sorted) }
+}
+
+// Every change to the outline goes through here, so that the index follows it.
+fn App.change(edit self, take letters: Outline, selected: Size) {
+  if letters == @outline { return }
+  @index = Frozen.of(index.sort_again(letters, @lists.sample.words, @index))
+  @outline = letters
+  @selected = selected
+  @revision += 1
+}
 
 pub fn App.select(edit self, row: Size) {
   require row < @outline.rows.size or row == 0
@@ -25,13 +46,18 @@ pub fn App.select(edit self, row: Size) {
 }
 
 pub fn App.move(edit self, how: Move) {
-  if not @outline.rows.is_empty() { @selected = @outline.move(@selected, how) }
+  if @outline.rows.is_empty() { return }
+  var letters = @outline
+  row = letters.move(@selected, how)
+  @change(letters, row)
 }
 
 pub fn App.remove(edit self) {
   if @outline.rows.is_empty() { return }
-  @outline.remove(@selected)
-  if @selected > 0 and @selected == @outline.rows.size { @selected -= 1 }
+  var letters = @outline
+  letters.remove(@selected)
+  was_last = @selected == letters.rows.size
+  @change(letters, if was_last and @selected > 0 { @selected - 1 } else { @selected })
 }
 
 pub fn App.open(edit self, dialog: Dialog) {
@@ -48,10 +74,12 @@ pub fn App.add_typed(edit self, as_variants: Bool) {
   }
 
   added = typed_spellings(@typed) else return @warn("A letter can't have a control character.")
-  @selected = @outline.add_after(@selected, added, as_variants) catch e {
+  var letters = @outline
+  row = letters.add_after(@selected, added, as_variants) catch e {
     return @warn("{spellings.label(e.spelling)} would be listed twice.")
   }
 
+  @change(letters, row)
   @open(:closed)
 }
 

@@ -7,11 +7,16 @@ import screen_io { ScreenIo }
 import terminal
 import extra/term_ui as ui
 import ./app { App }
+import ./files
 import ./outline { Outline }
 import ./view
 
 // Arranges a language's letters into a sorting order.
-data Options is cli.Cli {}
+data Options {
+  index: cli.File?,  // sample words to sort, one on each line
+}
+
+Options is cli.Cli { index as "-i --index FILE" }
 
 // How long the program has to finish after a signal such as SIGTERM.
 const time_to_stop = 5s
@@ -30,8 +35,10 @@ fn run_on_screen(edit app: App) -> ui.Ending {
 }
 
 fn main() -> u8 {
-  _ = cli.read<Options>("alphabet") catch e { return cli.report(e) }
-  var app = App.new(Outline.a_to_z())
+  options = cli.read<Options>("alphabet") catch e { return cli.report(e) }
+  paths = files.Paths { index: options.index?.path() }
+  lists = paths.read_lists() catch e { return io.report(1, "alphabet: {e}") }
+  var app = App.new(Outline.a_to_z(), lists)
   ending = run_on_screen(edit app) catch e {
     return io.report(1, "alphabet: can't use the terminal: {e}")
   }

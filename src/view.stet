@@ -2,11 +2,16 @@
 import extra/term_ui as ui
 import ./app { App }
 import ./dialogs
+import ./index_panel
 import ./outline_panel
 
 // This runs again after every key, so the state changes only inside a handler.
 pub fn show(edit app: App) {
-  outline_panel.show(edit app)
+  ui.row(() => {
+    outline_panel.show(edit app)
+    index_panel.show(app)
+  })
+
   if ui.is_pressed(:char('q'), help: "quit") { ui.quit() }
   ui.key_help()
   dialogs.show(edit app)

@@ -1,5 +1,7 @@
 // A Session runs the view with no terminal.
+import ./app { Lists }
 import ./notation { notation_of, outline_of }
+import ./word_list
 
 const down = "\x1b[B"
 const right = "\x1b[C"
@@ -72,4 +74,32 @@ test "d deletes one row, and a letter's first variant takes its place" {
   expect arranged("a e/é/è", "{down}d") == "a é/è"
   expect arranged("a e/é/è", "{down}{down}d") == "a e/è"
   expect arranged("a b", "{down}ddd") == ""
+}
+
+fn with_sample(notation: Str, sample: Str) -> App {
+  App.new(outline_of(notation), Lists { sample: word_list.parse("sample", sample) })
+}
+
+// Whether one line of the screen has all of these parts.
+fn has_line(screen: Str, parts: [Str]) -> Bool {
+  screen.lines().any(line => parts.all(part => line.contains(part)))
+}
+
+test "the index shows how each word is split, and what isn't listed" {
+  var app = with_sample("a b l ll n", "Llan-bâl")
+  expect has_line(press(edit app, ""), ["Llan-bâl", "ll·a·n·b·â?·l"])
+}
+
+test "the index is sorted again after a move, and says how far each word went" {
+  var app = with_sample("a b c", "Cab\nBab\nAbba\nBaa")
+  screen = press(edit app, "J")
+  expect app.index.map(entry => entry.word) == [1, 3, 2, 0]
+  expect screen.contains("4 words, 2 moved")
+  expect has_line(screen, ["▲2 Bab"]) and has_line(screen, ["▼2 Abba"])
+}
+
+test "a long index scrolls to a word that has moved" {
+  var app = with_sample("x y a", "x\n".repeat(60) + "Ay\nAx")
+  expect not press(edit app, "").contains("Ay")
+  expect press(edit app, "J").contains("▲1  Ay")
 }

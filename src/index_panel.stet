@@ -1,0 +1,75 @@
+// The panel that shows the sample index in the current order.
+import extra/term_ui as ui
+import extra/tui { Run, Style }
+import ./app { App }
+import ./collation
+import ./index { Entry }
+import ./spellings
+import ./splitting
+
+pub fn show(app: App) {
+  ui.panel(title(app), width: :fill, height: :fill, () => {
+    if app.index.is_empty() {
+      return ui.text("There are no sample words. Name a file of them with --index.", style: Style {
+        dim: true,
+      })
+    }
+
+    ui.scroll_list("index", app.index.size, place => entry_row(app, app.index[place]))
+    if ui.has_changed("order", "{app.revision}") { scroll_to_change(app.index) }
+  })
+}
+
+fn title(app: App) -> Text {
+  moved = app.index.count(entry => entry.rise != 0)
+  words = app.index.size.with_noun("word", "words")
+  if moved == 0 { "Index: {words}" } else { "Index: {words}, {moved.with_commas()} moved" }
+}
+
+// Brings a word that has moved into view, unless one is there already.
+fn scroll_to_change(entries: [Entry]) {
+  (first, end) = ui.visible_items("index")
+  if entries.first_items(end).last_items(end - first).any(entry => entry.rise != 0) { return }
+  if entries.find_where(entry => entry.rise != 0) is some(place) { ui.scroll_to("index", place) }
+}
+
+fn entry_row(app: App, entry: Entry) {
+  word = app.lists.sample.words[entry.word].text
+  ui.row(gap: 1, () => {
+    if entry.rise > 0 {
+      ui.label("▲{entry.rise}", style: Style { color: :green }, width: :fixed(rise_width(app)))
+    } else {
+      fall = if entry.rise < 0 { "▼{-entry.rise}" } else { "" }
+      ui.label(fall, style: Style { color: :magenta }, width: :fixed(rise_width(app)))
+    }
+
+    ui.label(word, width: :weighted(2))
+    ui.styled_text(split_runs(app, word), wraps: false, width: :weighted(3))
+  })
+}
+
+fn rise_width(app: App) -> Size { "{app.index.size}".size + 1 }
+
+// Shows how a word is split, with the selected row and any unlisted letters picked out.
+fn split_runs(app: App, word: Str) -> List<Run> {
+  var runs = List<Run>()
+  for piece in splitting.split(app.outline, spellings.fold(word)) {
+    run = match piece.unit {
+      :listed(row) => Run {
+        text: spellings.label(app.outline.rows[row].spelling),
+        style: if row == app.selected {
+          Style { color: :cyan, bold: true, underline: true }
+        } else {
+          Style {}
+        },
+      }
+      :unlisted(char) if collation.is_skipped(char) => continue
+      :unlisted(char) => Run { text: "{char}?", style: Style { color: :yellow, bold: true } }
+    }
+
+    if not runs.is_empty() { runs.push(Run { text: "·", style: Style { dim: true } }) }
+    runs.push(run)
+  }
+
+  runs
+}

@@ -1,0 +1,21 @@
+// The editor's lists of words, which are text files with a word or a name on each line.
+import unicode
+
+// `line` counts from 1, so that the editor can find the word in its file.
+pub data Word { text: Text, line: Size }
+
+pub data WordList { name: Text = "", words: List<Word> = [] }
+
+// Blank lines and lines that begin with # are skipped.
+pub fn parse(name: Str, contents: Str) -> WordList {
+  var words = List<Word>()
+  for at, line in contents.trim_prefix("\u{feff}").lines() {
+    text = unicode.trim(line)
+    if not text.is_empty() and not text.starts_with("#") { words.push(Word { text, line: at + 1 }) }
+  }
+
+  WordList { name, words }
+}
+
+expect parse("towns", "\u{feff}# Towns\r\n Y Bala \r\n\r\nRhyl").words
+  == [Word { text: "Y Bala", line: 2 }, Word { text: "Rhyl", line: 4 }]
