@@ -12,6 +12,9 @@ pub type Dialog = closed | add_letters | add_variants
 // What the editor is told about the last thing that they did.
 pub type Notice = blank | warning(Text)
 
+// An outline to go back or forward to, and the row that was selected in it.
+type Snapshot { outline: Frozen<Outline>, selected: Size }
+
 // The interface copies this for each key, so the parts that can be large are Frozen.
 pub type App {
   pub readonly outline: Outline,
@@ -23,6 +26,8 @@ pub type App {
   pub readonly dialog: Dialog = :closed,
   pub readonly notice: Notice = :blank,
   pub typed: Text = "",
+  past: List<Snapshot> = [],
+  future: List<Snapshot> = [],
 }
 
 pub fn App.new(take letters: Outline, take lists: Lists = Lists {}) -> App {
@@ -30,9 +35,32 @@ pub fn App.new(take letters: Outline, take lists: Lists = Lists {}) -> App {
   App { outline: letters, lists: Frozen.of(lists), index: Frozen.of(sorted) }
 }
 
-// Every change to the outline goes through here, so that the index follows it.
+// Makes a change that can be undone.
 fn App.change(edit self, take letters: Outline, selected: Size) {
   if letters == @outline { return }
+  @past.push(@snapshot())
+  @future.clear()
+  @set_outline(letters, selected)
+}
+
+pub fn App.undo(edit self) {
+  earlier = @past.pop() else return
+  @future.push(@snapshot())
+  @set_outline(earlier.outline, earlier.selected)
+}
+
+pub fn App.redo(edit self) {
+  later = @future.pop() else return
+  @past.push(@snapshot())
+  @set_outline(later.outline, later.selected)
+}
+
+fn App.snapshot(self) -> Snapshot {
+  Snapshot { outline: Frozen.of(@outline), selected: @selected }
+}
+
+// Every change to the outline goes through here, so that the index follows it.
+fn App.set_outline(edit self, take letters: Outline, selected: Size) {
   @index = Frozen.of(index.sort_again(letters, @lists.sample.words, @index))
   @outline = letters
   @selected = selected

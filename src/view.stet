@@ -12,6 +12,8 @@ pub fn show(edit app: App) {
     index_panel.show(app)
   })
 
+  if ui.is_pressed(:char('u'), help: "undo") { app.undo() }
+  if ui.is_pressed(:char('U'), help: "redo") { app.redo() }
   if ui.is_pressed(:char('q'), help: "quit") { ui.quit() }
   ui.key_help()
   dialogs.show(edit app)

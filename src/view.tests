@@ -103,3 +103,16 @@ test "a long index scrolls to a word that has moved" {
   expect not press(edit app, "").contains("Ay")
   expect press(edit app, "J").contains("▲1  Ay")
 }
+
+test "u undoes each kind of change, and U makes it again" {
+  keys = each("J", "{down}{down}{right}", "{down}{left}", "ach ll\r", "và\r", "d")
+  changed = arranged("a/á b", keys)
+  expect changed != "a/á b"
+  expect arranged("a/á b", "{keys}u") == "a/á b"
+  expect arranged("a/á b", "{keys}uuUU") == changed
+}
+
+test "a move that does nothing isn't a step to undo, and a new change ends redoing" {
+  expect arranged("a b", "JJJu") == "a b"
+  expect arranged("a b c", "JudU") == "b c"
+}
