@@ -21,3 +21,5 @@
 - If one of several spellings that are added together is refused, none is added.
 - Variants break a tie at the first place, from the left, where they differ. Words that still tie stay in their file's order.
 - A skipped character still parts a letter group, so `n-g` isn't `ng`.
+- A table that was edited by hand is refused if its numbers don't follow the order of its rows.
+- `q` and Ctrl-C ask about unsaved changes. If the program is stopped by a signal, it prints the unsaved table and leaves the file alone.

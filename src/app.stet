@@ -7,10 +7,10 @@ import ./word_list { WordList }
 
 pub data Lists { sample: WordList = WordList {} }
 
-pub type Dialog = closed | add_letters | add_variants
+pub type Dialog = closed | add_letters | add_variants | confirm_quit | confirm_overwrite
 
 // What the editor is told about the last thing that they did.
-pub type Notice = blank | warning(Text)
+pub type Notice = blank | done(Text) | warning(Text)
 
 // An outline to go back or forward to, and the row that was selected in it.
 type Snapshot { outline: Frozen<Outline>, selected: Size }
@@ -18,6 +18,8 @@ type Snapshot { outline: Frozen<Outline>, selected: Size }
 // The interface copies this for each key, so the parts that can be large are Frozen.
 pub type App {
   pub readonly outline: Outline,
+  // What the table held when it was last read or saved. It's none for a new table.
+  pub readonly saved: Outline?,
   pub readonly selected: Size = 0,
   pub readonly lists: Frozen<Lists>,
   pub readonly index: Frozen<List<index.Entry>>,
@@ -30,9 +32,10 @@ pub type App {
   future: List<Snapshot> = [],
 }
 
-pub fn App.new(take letters: Outline, take lists: Lists = Lists {}) -> App {
+pub fn App.new(take saved: Outline?, take lists: Lists = Lists {}) -> App {
+  letters = saved else Outline.a_to_z()
   sorted = index.sort(letters, lists.sample.words)
-  App { outline: letters, lists: Frozen.of(lists), index: Frozen.of(sorted) }
+  App { outline: letters, saved, lists: Frozen.of(lists), index: Frozen.of(sorted) }
 }
 
 // Makes a change that can be undone.
@@ -111,7 +114,17 @@ pub fn App.add_typed(edit self, as_variants: Bool) {
   @open(:closed)
 }
 
-fn App.warn(edit self, take message: Text) { @notice = :warning(message) }
+pub fn App.warn(edit self, take message: Text) { @notice = :warning(message) }
+
+pub fn App.clear_notice(edit self) { @notice = :blank }
+
+pub fn App.has_unsaved_changes(self) -> Bool { @outline != (@saved else Outline.a_to_z()) }
+
+pub fn App.mark_saved(edit self) {
+  @saved = @outline
+  @open(:closed)
+  @notice = :done("Saved.")
+}
 
 fn typed_spellings(typed: Str) -> List<Spelling>? {
   words = unicode.words(typed)

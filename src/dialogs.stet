@@ -2,12 +2,16 @@
 import extra/term_ui as ui
 import extra/tui { Style }
 import ./app { App }
+import ./commands
+import ./files { Paths }
 
-pub fn show(edit app: App) {
+pub fn show(edit app: App, paths: Paths) {
   match app.dialog {
     :closed => {}
     :add_letters => add(edit app, "Add letters", as_variants: false)
     :add_variants => add(edit app, "Add variants", as_variants: true)
+    :confirm_quit => confirm_quit(edit app, paths)
+    :confirm_overwrite => confirm_overwrite(edit app, paths)
   }
 }
 
@@ -19,6 +23,31 @@ fn add(edit app: App, title: Str, as_variants: Bool) {
     }
 
     if app.notice is :warning(message) { ui.text(message, style: Style { color: :red }) }
-    if ui.is_pressed(:escape, help: "cancel") { app.open(:closed) }
+    if is_dismissed("cancel") { app.open(:closed) }
   })
+}
+
+fn confirm_quit(edit app: App, paths: Paths) {
+  ui.dialog("quit", "Save before quitting?", gap: 1, () => {
+    ui.text("The order has changes that aren't saved.")
+    if ui.is_pressed(:char('s'), help: "save") and commands.save(edit app, paths) { ui.quit() }
+    if ui.is_pressed(:char('d'), help: "discard") { ui.quit() }
+    if is_dismissed("go back") { app.open(:closed) }
+    ui.key_help()
+  })
+}
+
+fn confirm_overwrite(edit app: App, paths: Paths) {
+  ui.dialog("overwrite", "Replace the table?", gap: 1, () => {
+    ui.text(
+      "Someone else has changed {paths.table.display()}. Saving now would replace their changes."
+    )
+    if ui.is_pressed(:char('y'), help: "replace") { commands.overwrite(edit app, paths) }
+    if is_dismissed("keep theirs") { app.open(:closed) }
+    ui.key_help()
+  })
+}
+
+fn is_dismissed(help: Str) -> Bool {
+  ui.is_pressed(:escape, help: help) or ui.is_pressed(:char('c'), mods: :ctrl)
 }

@@ -1,31 +1,32 @@
-// alphabet
+// alphabet TABLE [--index FILE]
 //
-// Takes over the terminal, and runs the workshop until the editor quits.
+// Reads the files, takes over the terminal, and runs the workshop until the editor quits.
 import cli
 import io
 import screen_io { ScreenIo }
 import terminal
 import extra/term_ui as ui
 import ./app { App }
-import ./files
-import ./outline { Outline }
+import ./files { Paths }
+import ./order_table
 import ./view
 
-// Arranges a language's letters into a sorting order.
+// Arranges a language's letters into a sorting order, and saves it in TABLE as CSV.
 data Options {
+  table: cli.File,
   index: cli.File?,  // sample words to sort, one on each line
 }
 
-Options is cli.Cli { index as "-i --index FILE" }
+Options is cli.Cli { table as "TABLE", index as "-i --index FILE" }
 
 // How long the program has to finish after a signal such as SIGTERM.
 const time_to_stop = 5s
 
 // Takes over the terminal, runs the view until it ends, and then puts the terminal back.
-fn run_on_screen(edit app: App) -> ui.Ending {
+fn run_on_screen(edit app: App, paths: Paths) -> ui.Ending {
   (ending, received) = terminal.full_screen(time_to_stop, screen => with ScreenIo = screen.io() {
     ui.run(edit app, (edit draft, edit provider) => with ui.View = edit provider {
-      view.show(edit draft)
+      view.show(edit draft, paths)
     })
   })
 
@@ -34,17 +35,30 @@ fn run_on_screen(edit app: App) -> ui.Ending {
   ending
 }
 
+// The editor never chose to save or to discard this work, so it goes where they can recover it.
+fn print_if_unsaved(app: App) {
+  if not app.has_unsaved_changes() { return }
+  Log.line("alphabet: stopped before saving, so the table is printed instead")
+  Console.print(order_table.encode(app.outline).trim_suffix("\n"))
+}
+
 fn main() -> u8 {
   options = cli.read<Options>("alphabet") catch e { return cli.report(e) }
-  paths = files.Paths { index: options.index?.path() }
-  lists = paths.read_lists() catch e { return io.report(1, "alphabet: {e}") }
-  var app = App.new(Outline.a_to_z(), lists)
-  ending = run_on_screen(edit app) catch e {
+  paths = Paths { table: options.table.path(), index: options.index?.path() }
+  var app = App.new(paths.read_table(), paths.read_lists()) catch e {
+    return match e {
+      io.Error(reason) => io.report(1, "alphabet: {reason}")
+      order_table.Invalid(invalid) =>
+        io.report(1, "alphabet: {options.table}, line {invalid.line}: {invalid.fault.message}")
+    }
+  }
+
+  ending = run_on_screen(edit app, paths) catch e {
+    print_if_unsaved(app)
     return io.report(1, "alphabet: can't use the terminal: {e}")
   }
 
-  match ending {
-    :quit => 0
-    :interrupted => 130  // as a shell reports Ctrl-C
-  }
+  if ending is :quit { return 0 }
+  print_if_unsaved(app)
+  130  // as a shell reports Ctrl-C
 }

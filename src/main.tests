@@ -1,43 +1,124 @@
-// These tests run the real main on a fake terminal. Time is simulated, so waiting takes no time.
-import sockets { FakeSignals }
-import system { FakeDisk, FakeEnv, FakeLog, FakeStdin, FakeStdout }
-import unix { FakeTerminal }
+// These tests run the real main on a fake terminal and disk. Time is simulated.
+import extra/tui
+import server/scenarios { HostProcess, becomes_true, read_file, start_command, write_file }
 
-with Env = FakeEnv.new(),
-  Fs, Disk = FakeDisk.new(),
-  Log = FakeLog.new(),
-  Signals = FakeSignals.new(),
-  Stdin = FakeStdin { input: [], stays_open: true },
-  Stdout, Console = FakeStdout.new(),
-  Terminal = FakeTerminal.new()
+const leave_full_screen = "\x1b[?1049l"
+const a_b = "position,variant,spelling\n1,0,a\n2,0,b\n"
+const b_a = "position,variant,spelling\n1,0,b\n2,0,a\n"
 
-test "q quits, and the terminal is put back" {
-  // If the q were lost, the program would rightly keep running.
-  run_as_written()
-  Stdin.after(2s, "q")
-  expect main() == 0 and Terminal.mode is :normal
-  expect Stdout.out.contains("Outline")
+fn screen(workshop: HostProcess) -> Text {
+  var pane = tui.Pane.new(80, 24, 0)
+  _ = pane.push(workshop.terminal_output().bytes)
+  pane.frame(0).text()
 }
 
-test "Ctrl-C isn't a success" {
-  run_as_written()
-  Stdin.after(1s, "\x03")
-  expect main() == 130
+// Types the keys, and waits for the screen to show the text.
+fn press(workshop: HostProcess, keys: Str, expected: Str) {
+  workshop.type_text(keys)
+  expect becomes_true(1s, () => screen(workshop).contains(expected))
 }
 
-test "the terminal is put back after SIGTERM" {
-  run_as_written()  // If the signal were lost, the program would rightly keep running.
-  Signals.after(1s, :term)
-  _ = main()
-  expect Terminal.mode is :normal and Signals.exit_signal == :term
+fn start(arguments: Str = "order.csv") -> HostProcess {
+  workshop = start_command(arguments, has_terminal: true)
+  press(workshop, "", "Outline")
+  workshop
 }
 
-test "it says so if there's no terminal" {
-  Terminal.attached = false
-  expect main() == 1 and Log.lines.any(line => line.contains("can't use the terminal"))
+fn quit(workshop: HostProcess, keys: Str) {
+  workshop.type_text(keys)
+  expect workshop.wait_for_exit(1s) == 0 and workshop.terminal_output().contains(leave_full_screen)
 }
 
-test "a list that's missing is reported before the screen is taken" {
-  Env.arguments = ["--index", "towns.txt"]
-  expect main() == 1 and Log.lines.any(line => line.contains("towns.txt"))
+test "a new table starts from a to z, and opens again as it was saved" with scenarios {
+  scenarios.run(main, autostart: false, () => {
+    quit(start(), "q")
+    expect read_file("order.csv") is none
+
+    first = start()
+    press(first, "vá\r", "unsaved changes")
+    press(first, "s", "Saved")
+    quit(first, "q")
+    expect read_file("order.csv") is some(saved) and saved.contains("1,0,a\n1,1,á\n2,0,b\n")
+    expect screen(start()).contains("└ á")
+  })
+}
+
+test "q and Ctrl-C ask about unsaved changes" with scenarios {
+  key = each("q", "\x03")
+  (answer, expected) = each(("s", b_a), ("d", a_b))
+  scenarios.run(main, autostart: false, () => {
+    write_file("order.csv", a_b)
+    workshop = start()
+    press(workshop, "J{key}", "Save before quitting?")
+    quit(workshop, answer)
+    expect read_file("order.csv") == expected
+  })
+}
+
+test "when two editors save at once, one is asked before replacing the other's order"
+    with scenarios {
+  scenarios.run(main, autostart: false, () => {
+    write_file("order.csv", a_b)
+    editors = [start(), start()]
+    press(editors[0], "J", "unsaved changes")
+    press(editors[1], "d", "unsaved changes")
+    orders: List<Text> = [b_a, "position,variant,spelling\n1,0,b\n"]
+    for editor in editors { editor.type_text("s") }
+
+    expect becomes_true(1s, () => editors.any(editor => screen(editor).contains("Replace")))
+    asked = if screen(editors[0]).contains("Replace") { 0 } else { 1 }
+    press(editors[1 - asked], "", "Saved")
+    expect read_file("order.csv") == orders[1 - asked]
+    press(editors[asked], "y", "Saved")
+    expect read_file("order.csv") == orders[asked]
+  })
+}
+
+test "a full disk leaves the table as it was, and the workshop open" with scenarios {
+  scenarios.run(main, autostart: false, () => {
+    write_file("order.csv", a_b)
+    workshop = start()
+    scenarios.main_host().edit_disk(disk => disk.free_bytes = 0)
+    press(workshop, "Jqs", "Not saved")
+    expect read_file("order.csv") == a_b and screen(workshop).contains("unsaved changes")
+  })
+}
+
+test "after SIGTERM, unsaved work is printed and the table is left alone" with scenarios {
+  scenarios.run(main, autostart: false, () => {
+    write_file("order.csv", a_b)
+    workshop = start()
+    press(workshop, "J", "unsaved changes")
+    workshop.signal(:term)
+    _ = workshop.wait_for_exit(10s)
+    (_, afterward) = workshop.terminal_output().cut_text(leave_full_screen)
+    expect afterward is some(printed) and printed.contains("1,0,b")
+    expect read_file("order.csv") == a_b
+  })
+}
+
+test "a second Ctrl-C closes the question, and loses nothing" with scenarios {
+  scenarios.run(main, autostart: false, () => {
+    write_file("order.csv", a_b)
+    workshop = start()
+    press(workshop, "J\x03", "Save before quitting?")
+    press(workshop, "\x03", "undo")
+    expect not screen(workshop).contains("Save before quitting?")
+    quit(workshop, "sq")
+    expect read_file("order.csv") == b_a
+  })
+}
+
+test "it says why it can't start" with scenarios {
+  (arguments, reason) = each(
+    ("order.csv --index gone.txt", "gone.txt"),
+    ("towns.txt", "line 1: expected the heading"),
+    ("order.csv", "can't use the terminal"),
+  )
+  scenarios.run(main, autostart: false, () => {
+    write_file("towns.txt", "Bangor\n")
+    outcome = scenarios.run_command(arguments)
+    expect outcome.exit_code == 1 and outcome.stderr.contains(reason)
+    expect read_file("towns.txt") == "Bangor\n"
+  })
 }

@@ -7,7 +7,7 @@ import ./spellings
 
 const header: List<Text> = ["position", "variant", "spelling"]
 
-pub table Fault | message: Str {
+pub table Fault | message: LogLine {
   not_csv       | "this isn't valid CSV"
   no_header     | "expected the heading position,variant,spelling"
   cell_count    | "expected a position, a variant and a spelling"

@@ -1,20 +1,64 @@
-// What the screen shows, and what each key does.
+// What the screen shows, and the keys that work in every panel.
 import extra/term_ui as ui
+import extra/tui { Style }
 import ./app { App }
+import ./commands
 import ./dialogs
+import ./files { Paths }
 import ./index_panel
 import ./outline_panel
 
 // This runs again after every key, so the state changes only inside a handler.
-pub fn show(edit app: App) {
+pub fn show(edit app: App, paths: Paths) {
+  // A notice stays until the next key.
+  ui.intercept_keys(_ => {
+    app.clear_notice()
+    false
+  })
+
+  title_line(app, paths)
   ui.row(() => {
     outline_panel.show(edit app)
     index_panel.show(app)
   })
 
+  shortcuts(edit app, paths)
+  status_line(app)
+  dialogs.show(edit app, paths)
+}
+
+fn title_line(app: App, paths: Paths) {
+  state = if app.has_unsaved_changes() {
+    "unsaved changes"
+  } else if app.saved is none {
+    "new"
+  } else {
+    "saved"
+  }
+
+  ui.row(gap: 2, padding: (1, 0), () => {
+    ui.label("Alphabet Order Workshop", style: Style { bold: true })
+    ui.label(paths.table.display(), align: :right, width: :fill)
+    ui.label(state, style: Style {
+      color: if app.has_unsaved_changes() { :yellow } else { :green },
+    })
+  })
+}
+
+fn shortcuts(edit app: App, paths: Paths) {
   if ui.is_pressed(:char('u'), help: "undo") { app.undo() }
   if ui.is_pressed(:char('U'), help: "redo") { app.redo() }
-  if ui.is_pressed(:char('q'), help: "quit") { ui.quit() }
-  ui.key_help()
-  dialogs.show(edit app)
+  if ui.is_pressed(:char('s'), help: "save") { _ = commands.save(edit app, paths) }
+  if ui.is_pressed(:char('q'), help: "quit") or ui.is_pressed(:char('c'), mods: :ctrl) {
+    commands.quit(edit app)
+  }
+}
+
+fn status_line(app: App) {
+  match app.notice {
+    :done(message) => ui.text(message, style: Style { color: :green })
+    :warning(message) if app.dialog is :closed =>
+      ui.text(message, style: Style { color: :red, bold: true })
+    else => ui.key_help()
+  }
 }

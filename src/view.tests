@@ -1,7 +1,10 @@
 // A Session runs the view with no terminal.
+import system { FakeDisk }
 import ./app { Lists }
 import ./notation { notation_of, outline_of }
 import ./word_list
+
+with Fs, Disk, FileInfo, FileControl = FakeDisk.new()
 
 const down = "\x1b[B"
 const right = "\x1b[C"
@@ -13,14 +16,17 @@ const shift_down = "\x1b[1;2B"
 fn press(edit app: App, keys: Str) -> Text {
   var session = ui.Session.new((80, 24))
   session.send_keys(keys)
-  frame = session.render((edit provider) => with ui.View = edit provider { show(edit app) })
+  frame = session.render((edit provider) => with ui.View = edit provider {
+    show(edit app, Paths { table: "order.csv" })
+  })
+
   frame.text()
 }
 
 test "letters are numbered, with their variants nested under them" {
   var app = App.new(outline_of("a/á ch"))
   lines = press(edit app, "").lines().map(line => copy line)
-  expect lines[1].contains("  1 a") and lines[2].contains("└ á") and lines[3].contains("  2 ch")
+  expect lines[2].contains("  1 a") and lines[3].contains("└ á") and lines[4].contains("  2 ch")
 }
 
 // Types the keys into a workshop that starts with this outline, and returns the outline after that.
