@@ -41,6 +41,11 @@ fn rank_of(letters: Outline, unit: Unit) -> Rank? {
   }
 }
 
+// Returns the character that a rank beyond the outline's rows stands for.
+pub fn unlisted_char(letters: Outline, rank: Rank) -> Char {
+  Char.of(u32(rank - letters.rows.size)) else panic("the rank isn't a character's")
+}
+
 // Whether the lists agree before `at`, and `a` then runs out or has the lower rank.
 spec fn wins_at(a: [Int], b: [Int], at: Int) -> Bool {
   0 <= at <= a.size
