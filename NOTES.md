@@ -23,3 +23,5 @@
 - A skipped character still parts a letter group, so `n-g` isn't `ng`.
 - A table that was edited by hand is refused if its numbers don't follow the order of its rows.
 - `q` and Ctrl-C ask about unsaved changes. If the program is stopped by a signal, it prints the unsaved table and leaves the file alone.
+- Neighboring words in a trusted list are compared. A pair that an unlisted letter decides is reported as unchecked, and isn't part of any circle until that letter is listed.
+- A circle is for the letters as they're now split and nested, so adding a letter group or changing the nesting may break it. Each unmet demand that's on a circle is shown in one, which is the shortest through its first step.

@@ -1,6 +1,7 @@
 // Checks an outline against the lists that the editor trusts to be in order.
 //
 // Only neighboring words are compared. If each is in order with the next, the whole list is.
+import graph
 import ./collation { Rank, SortKey }
 import ./outline { Outline }
 import ./word_list { WordList }
@@ -14,7 +15,12 @@ pub data Demand { earlier: Size, later: Size }
 // A demand, with all the pairs that make it.
 pub data Evidence { demand: Demand, pairs: List<Pair> }
 
+// Each step's later row is the next step's earlier one, and the last leads back to the first, so no
+// order can meet them all.
+pub type Circle = List<Evidence> where is_closed(it)
+
 pub type Finding =
+  | circle(Circle)
   // The outline has these two rows the other way around.
   | misplaced(Evidence)
   // The second word's base letters are the start of the first's, so it always sorts before it.
@@ -41,12 +47,44 @@ pub fn check(letters: Outline, lists: [WordList]) -> List<Finding> {
     findings.push(:unlisted(collation.unlisted_char(letters, rank), pairs))
   }
 
-  for demand, pairs in asked.demands {
-    if not demand.is_met() { findings.push(:misplaced(Evidence { demand, pairs })) }
-  }
+  findings.append(unmet_demands(asked.demands, letters.rows.size))
 
   for pair in asked.impossible { findings.push(:prefix(pair)) }
   findings
+}
+
+fn is_closed(steps: [Evidence]) -> Bool {
+  steps.size >= 2 and every at, step in steps {
+    step.demand.later == steps[(at + 1) % steps.size].demand.earlier
+  }
+}
+
+// Explains each demand that isn't met, with the circles first. No circle is missed, since the
+// outline can't meet all of a circle's demands.
+fn unmet_demands(demands: Map<Demand, List<Pair>>, row_count: Size) -> List<Finding> {
+  edges = demands.keys().map(demand => (Int(demand.earlier), Int(demand.later)))
+  leads_to = graph.Graph.from_edges(row_count, edges) else panic("a demand names a missing row")
+  var circles = List<Finding>(), misplaced = List<Finding>(), explained = Set<Demand>()
+  for demand, pairs in demands {
+    if demand.is_met() or explained.has(demand) { continue }
+    if leads_to.shortest_path(demand.later, row => row == demand.earlier) is some(way_back) {
+      circle = circle_through([demand.earlier] + way_back, demands)
+      for step in circle { explained.add(step.demand) }
+      circles.push(:circle(circle))
+    } else {
+      misplaced.push(:misplaced(Evidence { demand, pairs }))
+    }
+  }
+
+  circles + misplaced
+}
+
+// `rows` ends where it begins.
+fn circle_through(rows: [Int], demands: Map<Demand, List<Pair>>) -> Circle {
+  List.filled_by(rows.size - 1, at => {
+    demand = Demand { earlier: rows[at], later: rows[at + 1] }
+    Evidence { demand, pairs: demands.get(demand) else panic("every edge is a demand") }
+  })
 }
 
 fn survey(letters: Outline, lists: [WordList]) -> Survey {

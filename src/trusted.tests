@@ -6,6 +6,7 @@ fn findings(notation: Str, texts: [Str]) -> List<Text> {
   letters = outline_of(notation)
   lists = texts.map(text => word_list.parse("trusted", text.replace(" ", "\n")))
   check(letters, lists).map(finding => match finding {
+    :circle(steps) => "circle {steps.map(step => evidence_text(letters, lists, step)).join(" ")}"
     :misplaced(evidence) => evidence_text(letters, lists, evidence)
     :prefix(pair) => "prefix {pairs_text(lists, [pair])}"
     :unlisted(char, pairs) => "{char}? {pairs_text(lists, pairs)}"
@@ -54,4 +55,28 @@ test "no order of the letters puts a word before its own start" {
 
 test "a pair that an unlisted letter decides isn't passed, whichever way it falls" {
   expect findings("a b", ["aö bö", "a ö b"]) == ["ö? (a ö)(ö b)"]
+}
+
+test "a circle is shown with the pairs that make it, and no others" {
+  expect findings("a b c d", ["a b", "b c d", "ac aa"])
+    == ["circle c<a (ac aa) a<b (a b) b<c (b c)"]
+}
+
+test "a circle is the shortest one, and is shown once" {
+  expect findings("a b c", ["a b c a c"]) == ["circle c<a (c a) a<c (a c)"]
+  expect findings("a b c", ["c b a c"]) == ["circle c<b (c b) b<a (b a) a<c (a c)"]
+}
+
+test "separate circles are all shown, ahead of what a move can mend" {
+  expect findings("a b c d e", ["e d", "a b a", "c d c"])
+    == ["circle b<a (b a) a<b (a b)", "circle d<c (d c) c<d (c d)", "e<d (e d)"]
+}
+
+expect findings("a/á/à", ["á à á"]) == ["circle à<á (à á) á<à (á à)"]
+
+test "a circle can come from a missing letter group, or from wrong nesting" {
+  expect findings("a c h u", ["cu cha", "h u"]) == ["circle u<h (cu cha) h<u (h u)"]
+  expect findings("a c ch h u", ["cu cha", "h u"]).is_empty()
+  expect findings("a n/ñ u", ["a nu ña u"]).size == 1
+  expect findings("a n ñ u", ["a nu ña u"]).is_empty()
 }
