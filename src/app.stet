@@ -3,9 +3,10 @@ import unicode
 import ./index
 import ./outline { Move, Outline }
 import ./spellings { Spelling }
+import ./trusted { Finding, Mark }
 import ./word_list { WordList }
 
-pub data Lists { sample: WordList = WordList {} }
+pub data Lists { sample: WordList = WordList {}, trusted: List<WordList> = [] }
 
 pub type Dialog = closed | add_letters | add_variants | confirm_quit | confirm_overwrite
 
@@ -23,6 +24,9 @@ pub type App {
   pub readonly selected: Size = 0,
   pub readonly lists: Frozen<Lists>,
   pub readonly index: Frozen<List<index.Entry>>,
+  pub readonly findings: Frozen<List<Finding>>,
+  pub readonly selected_finding: Size = 0,
+  pub readonly marks: List<Mark> = [],
   // Counts the changes to the outline.
   pub readonly revision: Int = 0,
   pub readonly dialog: Dialog = :closed,
@@ -35,7 +39,16 @@ pub type App {
 pub fn App.new(take saved: Outline?, take lists: Lists = Lists {}) -> App {
   letters = saved else Outline.a_to_z()
   sorted = index.sort(letters, lists.sample.words)
-  App { outline: letters, saved, lists: Frozen.of(lists), index: Frozen.of(sorted) }
+  var app = App {
+    outline: letters,
+    saved,
+    lists: Frozen.of(lists),
+    index: Frozen.of(sorted),
+    findings: Frozen.of(List<Finding>()),
+  }
+
+  app.check()
+  app
 }
 
 // Makes a change that can be undone.
@@ -62,18 +75,31 @@ fn App.snapshot(self) -> Snapshot {
   Snapshot { outline: Frozen.of(@outline), selected: @selected }
 }
 
-// Every change to the outline goes through here, so that the index follows it.
+// Every change to the outline goes through here, so that the index and the findings follow it.
 fn App.set_outline(edit self, take letters: Outline, selected: Size) {
   @index = Frozen.of(index.sort_again(letters, @lists.sample.words, @index))
   @outline = letters
   @selected = selected
   @revision += 1
+  @check()
+}
+
+fn App.check(edit self) {
+  @findings = Frozen.of(trusted.check(@outline, @lists.trusted))
+  @marks = trusted.marks(@findings, @outline.rows.size)
+  @selected_finding = 0
 }
 
 pub fn App.select(edit self, row: Size) {
   require row < @outline.rows.size or row == 0
 
   @selected = row
+}
+
+pub fn App.select_finding(edit self, at: Size) {
+  require at < @findings.size
+
+  @selected_finding = at
 }
 
 pub fn App.move(edit self, how: Move) {
@@ -123,7 +149,8 @@ pub fn App.has_unsaved_changes(self) -> Bool { @outline != (@saved else Outline.
 pub fn App.mark_saved(edit self) {
   @saved = @outline
   @open(:closed)
-  @notice = :done("Saved.")
+  left = @findings.size.with_noun("problem", "problems")
+  @notice = :done(if @findings.is_empty() { "Saved." } else { "Saved, with {left} left." })
 }
 
 fn typed_spellings(typed: Str) -> List<Spelling>? {

@@ -5,13 +5,16 @@ import ./order_table
 import ./outline { Outline }
 import ./word_list { WordList }
 
-pub data Paths { table: Path, index: Path? = none }
+pub data Paths { table: Path, index: Path? = none, trusted: List<Path> = [] }
 
 // Someone else has changed the table since it was last read or saved.
 pub data ChangedElsewhere {}
 
 pub fn Paths.read_lists(self) -> Lists {
-  Lists { sample: if @index is some(path) { read_list(path) } else { WordList {} } }
+  Lists {
+    sample: if @index is some(path) { read_list(path) } else { WordList {} },
+    trusted: @trusted.map(path => read_list(path)),
+  }
 }
 
 fn read_list(path: Path) -> WordList { word_list.parse(path.display(), io.read_text(path)) }

@@ -1,4 +1,4 @@
-// alphabet TABLE [--index FILE]
+// alphabet TABLE [--index FILE] [--trusted FILE]...
 //
 // Reads the files, takes over the terminal, and runs the workshop until the editor quits.
 import cli
@@ -14,10 +14,13 @@ import ./view
 // Arranges a language's letters into a sorting order, and saves it in TABLE as CSV.
 data Options {
   table: cli.File,
-  index: cli.File?,  // sample words to sort, one on each line
+  index: cli.File?,         // sample words to sort, one on each line
+  trusted: List<cli.File>,  // words that are known to be in order. This may be repeated
 }
 
-Options is cli.Cli { table as "TABLE", index as "-i --index FILE" }
+Options is cli.Cli {
+  table as "TABLE", index as "-i --index FILE", trusted as "-t --trusted FILE"
+}
 
 // How long the program has to finish after a signal such as SIGTERM.
 const time_to_stop = 5s
@@ -44,7 +47,12 @@ fn print_if_unsaved(app: App) {
 
 fn main() -> u8 {
   options = cli.read<Options>("alphabet") catch e { return cli.report(e) }
-  paths = Paths { table: options.table.path(), index: options.index?.path() }
+  paths = Paths {
+    table: options.table.path(),
+    index: options.index?.path(),
+    trusted: options.trusted.map(file => file.path()),
+  }
+
   var app = App.new(paths.read_table(), paths.read_lists()) catch e {
     return match e {
       io.Error(reason) => io.report(1, "alphabet: {reason}")

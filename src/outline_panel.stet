@@ -2,13 +2,17 @@
 import extra/term_ui as ui
 import extra/tui { Run, Style }
 import ./app { App }
+import ./findings_panel
 import ./outline { Outline }
 import ./spellings
 
 pub fn show(edit app: App) {
   ui.panel("Outline", width: :fixed(20), height: :fill, () => {
     selected = ui.list("outline", app.outline.rows.size, app.selected, row => {
-      ui.styled_text(row_runs(app.outline, row), wraps: false)
+      ui.styled_text(
+        [findings_panel.mark_run(app.marks[row])] + row_runs(app.outline, row),
+        wraps: false,
+      )
     })
 
     app.select(selected)

@@ -4,7 +4,7 @@
 import graph
 import ./collation { Rank, SortKey }
 import ./outline { Outline }
-import ./word_list { WordList }
+import ./word_list { Word, WordList }
 
 // The word at position `at` in a trusted list, and the one after it.
 pub data Pair { list: Size, at: Size }
@@ -28,6 +28,9 @@ pub type Finding =
   // These pairs can't be checked, since they're decided by a character that isn't listed.
   | unlisted(Char, List<Pair>)
 
+// How a row of the outline is involved in the findings.
+pub type Mark = clear | misplaced | in_circle
+
 // What a pair asks of the outline.
 type Verdict = nothing | order(Demand) | impossible | listing(Rank)
 
@@ -36,6 +39,36 @@ type Survey {
   demands: Map<Demand, List<Pair>> = Map(),
   impossible: List<Pair> = [],
   unlisted: Map<Rank, List<Pair>> = Map(),
+}
+
+pub fn Pair.words(self, lists: [WordList]) -> (Word, Word) {
+  words = lists[@list].words
+  (words[@at], words[@at + 1])
+}
+
+// Returns a row that the finding would have further up, if it's about rows.
+pub fn Finding.row(self) -> Size? {
+  match self {
+    :circle(steps) => steps[0].demand.earlier
+    :misplaced(evidence) => evidence.demand.earlier
+    :prefix(_) | :unlisted(_, _) => none
+  }
+}
+
+// Returns a mark for each row. A circle outweighs a misplacement.
+pub fn marks(findings: [Finding], row_count: Size) -> List<Mark> {
+  var by_row = List.filled(row_count, Mark.clear)
+  for finding in findings {
+    match finding {
+      :circle(steps) => for step in steps { by_row[step.demand.earlier] = :in_circle }
+      :misplaced(evidence) => for row in [evidence.demand.earlier, evidence.demand.later] {
+        if by_row[row] is :clear { by_row[row] = :misplaced }
+      }
+      :prefix(_) | :unlisted(_, _) => {}
+    }
+  }
+
+  by_row
 }
 
 pub fn Demand.is_met(self) -> Bool { @earlier < @later }

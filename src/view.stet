@@ -5,6 +5,7 @@ import ./app { App }
 import ./commands
 import ./dialogs
 import ./files { Paths }
+import ./findings_panel
 import ./index_panel
 import ./outline_panel
 
@@ -19,7 +20,7 @@ pub fn show(edit app: App, paths: Paths) {
   title_line(app, paths)
   ui.row(() => {
     outline_panel.show(edit app)
-    index_panel.show(app)
+    results(edit app)
   })
 
   shortcuts(edit app, paths)
@@ -42,6 +43,13 @@ fn title_line(app: App, paths: Paths) {
     ui.label(state, style: Style {
       color: if app.has_unsaved_changes() { :yellow } else { :green },
     })
+  })
+}
+
+fn results(edit app: App) {
+  ui.column(width: :fill, () => {
+    index_panel.show(app)
+    findings_panel.show(edit app)
   })
 }
 

@@ -122,3 +122,45 @@ test "a move that does nothing isn't a step to undo, and a new change ends redoi
   expect arranged("a b", "JJJu") == "a b"
   expect arranged("a b c", "JudU") == "b c"
 }
+
+// The words have spaces between them.
+fn with_trusted(notation: Str, words: Str) -> App {
+  App.new(outline_of(notation), Lists {
+    trusted: [word_list.parse("atlas", words.replace(" ", "\n"))],
+  })
+}
+
+test "wrong placements are marked until they're mended" {
+  var app = with_trusted("b a c", "Aa Ba Ca")
+  screen = press(edit app, "")
+  expect screen.contains("a must come before b") and screen.contains("Aa before Ba  atlas:1")
+  expect screen.contains("✗  1 b") and screen.contains("✗  2 a") and screen.contains("   3 c")
+
+  mended = press(edit app, "J")
+  expect mended.contains("agrees with 2 pairs") and not mended.contains("✗")
+  expect press(edit app, "us").contains("Saved, with 1 problem left")
+}
+
+test "a circle is shown with a pair of words for each step" {
+  var app = with_trusted("a b c", "Ab Bb Cc Ca")
+  screen = press(edit app, "")
+  expect screen.contains("circle: c < a < b < c") and screen.contains("↻  2 b")
+  expect screen.contains("c < a: Cc before Ca  atlas:3")
+  expect screen.contains("a < b: Ab before Bb") and screen.contains("b < c: Bb before Cc")
+}
+
+test "a pair that can't be met or can't be checked is a problem too" {
+  var app = with_trusted("a b", "Ab A Ö")
+  screen = press(edit app, "")
+  expect screen.contains("before its own beginning") and screen.contains("ö isn't listed")
+}
+
+test "with no pairs to check, it doesn't say that they agree" {
+  var app = with_trusted("a b", each("", "Ab"))
+  expect press(edit app, "").contains("Nothing to check")
+}
+
+test "g goes from a finding to its letter, ready to be moved" {
+  var app = with_trusted("a c b", "Bb Cc")
+  expect press(edit app, "\tgK").contains("agrees") and notation_of(app.outline) == "a b c"
+}
