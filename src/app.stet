@@ -8,7 +8,7 @@ import ./word_list { WordList }
 
 pub data Lists { sample: WordList = WordList {}, trusted: List<WordList> = [] }
 
-pub type Dialog = closed | add_letters | add_variants | confirm_quit | confirm_overwrite
+pub type Dialog = closed | add_letters | add_variants | details | confirm_quit | confirm_overwrite
 
 // What the editor is told about the last thing that they did.
 pub type Notice = blank | done(Text) | warning(Text)

@@ -4,12 +4,14 @@ import extra/tui { Style }
 import ./app { App }
 import ./commands
 import ./files { Paths }
+import ./findings_panel
 
 pub fn show(edit app: App, paths: Paths) {
   match app.dialog {
     :closed => {}
     :add_letters => add(edit app, "Add letters", as_variants: false)
     :add_variants => add(edit app, "Add variants", as_variants: true)
+    :details => details(edit app)
     :confirm_quit => confirm_quit(edit app, paths)
     :confirm_overwrite => confirm_overwrite(edit app, paths)
   }
@@ -25,6 +27,20 @@ fn add(edit app: App, title: Str, as_variants: Bool) {
     if app.notice is :warning(message) { ui.text(message, style: Style { color: :red }) }
     if is_dismissed("cancel") { app.open(:closed) }
   })
+}
+
+fn details(edit app: App) {
+  ui.dialog(
+    "details",
+    "The pairs responsible",
+    width: :percent(90),
+    height: :percent(85),
+    gap: 1,
+    () => {
+      findings_panel.details(app, app.findings[app.selected_finding])
+      if is_dismissed("close") or ui.is_pressed(:enter) { app.open(:closed) }
+    },
+  )
 }
 
 fn confirm_quit(edit app: App, paths: Paths) {

@@ -19,6 +19,7 @@ pub fn show(edit app: App) {
         at => finding_rows(app, app.findings[at]),
       )
       app.select_finding(selected)
+      if ui.is_pressed(:enter, help: "all its pairs") { app.open(:details) }
       if app.findings[selected].row() is some(row)
           and ui.is_pressed(:char('g'), help: "go to the letter") {
         app.select(row)
@@ -46,19 +47,69 @@ pub table mark_run(mark: Mark) -> Run {
   :in_circle => Run { text: "↻", style: Style { color: :magenta, bold: true } }
 }
 
+// Pairs that are shown together, each after the same text.
+type PairGroup { lead: Text, pairs: List<Pair> }
+
+fn pair_groups(app: App, finding: Finding) -> List<PairGroup> {
+  match finding {
+    :circle(steps) =>
+      steps.map(step => PairGroup { lead: "{demand_text(app, step.demand)}: ", pairs: step.pairs })
+    :misplaced(evidence) => [PairGroup { lead: "", pairs: evidence.pairs }]
+    :prefix(pair) => [PairGroup { lead: "", pairs: [pair] }]
+    :unlisted(_, pairs) => [PairGroup { lead: "", pairs }]
+  }
+}
+
 fn finding_rows(app: App, finding: Finding) {
+  headline_row(app, finding)
+  for group in pair_groups(app, finding) { example_rows(app, group) }
+}
+
+// Shows what can be done about a finding, and all of its pairs in full.
+pub fn details(app: App, finding: Finding) {
+  headline_row(app, finding)
+  ui.text(advice(app, finding))
+
+  // In a circle, the step that has the fewest pairs is the likeliest to be a slip.
+  groups = pair_groups(app, finding).sorted_by(group => group.pairs.size)
+  rows = groups.flat_map(group => group.pairs.map(pair => (group.lead[..], pair)))
+  ui.scroll_list("pairs", rows.size, at => {
+    (lead, pair) = rows[at]
+    ui.styled_text([
+      Run { text: "{lead}{words_text(app, pair)}" },
+      Run { text: "  {source_text(app, pair)}", style: Style { dim: true } },
+    ])
+    nesting_hint(app, pair)
+  })
+}
+
+fn headline_row(app: App, finding: Finding) {
   ui.styled_text([
     sign(finding),
     Run { text: " {headline(app, finding)}", style: Style { bold: true } },
   ])
+}
+
+fn advice(app: App, finding: Finding) -> Str {
   match finding {
-    :circle(steps) => for step in steps {
-      example_row(app, "{demand_text(app, step.demand)}: ", step.pairs)
+    :circle(_) => "No order of these letters satisfies all of the pairs. A letter group may be missing, a variant may be nested wrongly, or a list may have a mistake."
+    :misplaced(evidence) => {
+      is_below_its_base = app.outline.base_of(evidence.demand.earlier) == evidence.demand.later
+      if is_below_its_base {
+        "A letter comes before its variants. Unnest the variant, move it up, and nest the letter under it."
+      } else {
+        "Move one of the two past the other."
+      }
     }
-    :misplaced(evidence) => example_row(app, "", evidence.pairs)
-    :prefix(pair) => example_row(app, "", [pair])
-    :unlisted(_, pairs) => example_row(app, "", pairs)
+    :prefix(_) => "The shorter word sorts first in any order. A letter group may be missing, a variant may be nested wrongly, or the list may have a mistake."
+    :unlisted(_, _) => "Add it to the outline, as a letter or as a variant."
   }
+}
+
+fn nesting_hint(app: App, pair: Pair) {
+  (first, second) = pair.ignored_variants(app.outline, app.lists.trusted) else return
+  hint = "    {spelling_at(app, first)} and {spelling_at(app, second)} count as one letter here. Should they?"
+  ui.label(hint, style: Style { color: :yellow })
 }
 
 fn sign(finding: Finding) -> Run {
@@ -83,15 +134,17 @@ fn headline(app: App, finding: Finding) -> Text {
 }
 
 // Shows the first of the pairs, and how many others there are.
-fn example_row(app: App, lead: Str, pairs: [Pair]) {
+fn example_rows(app: App, group: PairGroup) {
+  pairs = group.pairs
   more = if pairs.size > 1 { " +{(pairs.size - 1).with_commas()} more" } else { "" }
   ui.styled_text(
     [
-      Run { text: "  {lead}{words_text(app, pairs[0])}" },
+      Run { text: "  {group.lead}{words_text(app, pairs[0])}" },
       Run { text: "{more}  {source_text(app, pairs[0])}", style: Style { dim: true } },
     ],
     wraps: false,
   )
+  nesting_hint(app, pairs[0])
 }
 
 fn demand_text(app: App, demand: Demand) -> Text {

@@ -46,6 +46,17 @@ pub fn Pair.words(self, lists: [WordList]) -> (Word, Word) {
   (words[@at], words[@at + 1])
 }
 
+// Returns the rows at the first place where the pair has different variants of one letter, if that
+// comes before the base letters that decide it. Nesting them may have been the mistake.
+pub fn Pair.ignored_variants(self, letters: Outline, lists: [WordList]) -> (Size, Size)? {
+  (first_word, second_word) = @words(lists)
+  first = collation.sort_key(letters, first_word.text)
+  second = collation.sort_key(letters, second_word.text)
+  at = try collation.first_mismatch(first.forms, second.forms)
+  if first.bases[at] != second.bases[at] or first.bases == second.bases { return none }
+  (first.forms[at], second.forms[at])
+}
+
 // Returns a row that the finding would have further up, if it's about rows.
 pub fn Finding.row(self) -> Size? {
   match self {

@@ -164,3 +164,22 @@ test "g goes from a finding to its letter, ready to be moved" {
   var app = with_trusted("a c b", "Bb Cc")
   expect press(edit app, "\tgK").contains("agrees") and notation_of(app.outline) == "a b c"
 }
+
+test "Enter shows every pair behind a finding, and what to try" {
+  var app = with_trusted("a b", "Aaa Aab Aba Ba Bb Ab")
+  expect press(edit app, "").contains("+3 more")
+  screen = press(edit app, "\t\r")
+  expect screen.contains("No order of these letters") and screen.contains("Bb before Ab  atlas:5")
+  for pair in ["Aaa before Aab", "Aab before Aba", "Aba before Ba", "Ba before Bb"] {
+    expect screen.contains("a < b: {pair}")
+  }
+}
+
+test "a variant is pointed out if nesting it may be what's wrong" {
+  var nested = with_trusted("a n/ñ u", "Nu Ña")
+  expect press(edit nested, "").contains("n and ñ count as one letter here")
+
+  var tie_break = with_trusted("a n/ñ u", "Ña Na")
+  screen = press(edit tie_break, "\t\r")
+  expect screen.contains("Unnest the variant") and not screen.contains("count as one")
+}
