@@ -8,7 +8,14 @@ import ./word_list { WordList }
 
 pub data Lists { sample: WordList = WordList {}, trusted: List<WordList> = [] }
 
-pub type Dialog = closed | add_letters | add_variants | details | confirm_quit | confirm_overwrite
+pub type Dialog =
+  | closed
+  | add_letters
+  | add_variants
+  | details
+  | help
+  | confirm_quit
+  | confirm_overwrite
 
 // What the editor is told about the last thing that they did.
 pub type Notice = blank | done(Text) | warning(Text)
@@ -82,6 +89,13 @@ fn App.set_outline(edit self, take letters: Outline, selected: Size) {
   @selected = selected
   @revision += 1
   @check()
+}
+
+pub fn App.replace_lists(edit self, take lists: Lists) {
+  @index = Frozen.of(index.sort(@outline, lists.sample.words))
+  @lists = Frozen.of(lists)
+  @check()
+  @notice = :done("The word lists were read again.")
 }
 
 fn App.check(edit self) {

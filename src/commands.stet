@@ -29,6 +29,11 @@ fn not_saved(edit app: App, reason: io.Error) {
   app.warn("Not saved: {reason.unquoted()}")
 }
 
+pub fn reload_lists(edit app: App, paths: Paths) {
+  lists = paths.read_lists() catch e { return app.warn("The lists are unchanged: {e.unquoted()}") }
+  app.replace_lists(lists)
+}
+
 pub fn quit(edit app: App) {
   if app.has_unsaved_changes() { app.open(:confirm_quit) } else { ui.quit() }
 }

@@ -6,12 +6,30 @@ import ./commands
 import ./files { Paths }
 import ./findings_panel
 
+const keys: List<(Text, Text)> = [
+  ("Tab", "go to the next panel"),
+  ("↑ ↓", "select, or scroll"),
+  ("K J, Shift-↑ ↓", "move the selected row up or down"),
+  ("→", "nest it, as a variant of the letter above"),
+  ("←", "unnest it, as a letter of its own"),
+  ("a", "add letters after it, such as ch"),
+  ("v", "add variants under it, such as â"),
+  ("d, Delete", "delete it"),
+  ("u U", "undo, redo"),
+  ("Enter", "show all the pairs behind a problem"),
+  ("g", "go from a problem to its letter"),
+  ("r", "read the word lists again"),
+  ("s", "save the table"),
+  ("q", "quit"),
+]
+
 pub fn show(edit app: App, paths: Paths) {
   match app.dialog {
     :closed => {}
     :add_letters => add(edit app, "Add letters", as_variants: false)
     :add_variants => add(edit app, "Add variants", as_variants: true)
     :details => details(edit app)
+    :help => help(edit app)
     :confirm_quit => confirm_quit(edit app, paths)
     :confirm_overwrite => confirm_overwrite(edit app, paths)
   }
@@ -43,6 +61,21 @@ fn details(edit app: App) {
   )
 }
 
+fn help(edit app: App) {
+  ui.dialog("help", "Keys", width: :fixed(64), () => {
+    for (key, meaning) in keys {
+      ui.row(() => {
+        ui.label(key, style: Style { bold: true }, width: :fixed(17))
+        ui.label(meaning)
+      })
+    }
+
+    ui.separator()
+    ui.label("✗ misplaced   ↻ in a circle   ? not listed   ▲▼ places moved")
+    if is_dismissed("close") or ui.is_pressed(:char('?')) { app.open(:closed) }
+  })
+}
+
 fn confirm_quit(edit app: App, paths: Paths) {
   ui.dialog("quit", "Save before quitting?", gap: 1, () => {
     ui.text("The order has changes that aren't saved.")
@@ -64,6 +97,6 @@ fn confirm_overwrite(edit app: App, paths: Paths) {
   })
 }
 
-fn is_dismissed(help: Str) -> Bool {
-  ui.is_pressed(:escape, help: help) or ui.is_pressed(:char('c'), mods: :ctrl)
+fn is_dismissed(meaning: Str) -> Bool {
+  ui.is_pressed(:escape, help: meaning) or ui.is_pressed(:char('c'), mods: :ctrl)
 }

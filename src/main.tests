@@ -102,10 +102,29 @@ test "a second Ctrl-C closes the question, and loses nothing" with scenarios {
     write_file("order.csv", a_b)
     workshop = start()
     press(workshop, "J\x03", "Save before quitting?")
-    press(workshop, "\x03", "undo")
+    press(workshop, "\x03", "all keys")
     expect not screen(workshop).contains("Save before quitting?")
     quit(workshop, "sq")
     expect read_file("order.csv") == b_a
+  })
+}
+
+test "r reads the lists again, and keeps the old ones if it can't" with scenarios {
+  scenarios.run(main, autostart: false, () => {
+    write_file("towns.txt", "Conwy\n")
+    write_file("atlas.txt", "Bala\nConwy\n")
+    write_file("guide.txt", "Corris\nBala\n")
+    workshop = start("order.csv -i towns.txt -t atlas.txt -t guide.txt")
+    press(workshop, "", "Corris before Bala  guide.txt:1")
+
+    write_file("towns.txt", "Conwy\nRhyl\n")
+    write_file("guide.txt", "Bala\nCorris\n")
+    press(workshop, "r", "agrees with 2 pairs")
+    expect screen(workshop).contains("r·h·y·l")
+
+    write_file("guide.txt", [0xff])
+    press(workshop, "r", "The lists are unchanged")
+    expect screen(workshop).contains("agrees with 2 pairs")
   })
 }
 

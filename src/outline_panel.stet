@@ -18,8 +18,8 @@ pub fn show(edit app: App) {
     app.select(selected)
     move_keys(edit app)
     if ui.is_pressed(:char('a'), help: "add") { app.open(:add_letters) }
-    if ui.is_pressed(:char('v'), help: "variant") { app.open(:add_variants) }
-    if ui.is_pressed(:char('d'), help: "delete") or ui.is_pressed(:delete) { app.remove() }
+    if ui.is_pressed(:char('v')) { app.open(:add_variants) }
+    if ui.is_pressed(:char('d')) or ui.is_pressed(:delete) { app.remove() }
   })
 }
 
@@ -31,7 +31,7 @@ fn move_keys(edit app: App) {
   }
 
   if ui.is_pressed(:right, help: "nest") { app.move(:nest) }
-  if ui.is_pressed(:left, help: "unnest") { app.move(:unnest) }
+  if ui.is_pressed(:left) { app.move(:unnest) }
 }
 
 fn row_runs(letters: Outline, at: Size) -> List<Run> {

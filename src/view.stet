@@ -54,9 +54,11 @@ fn results(edit app: App) {
 }
 
 fn shortcuts(edit app: App, paths: Paths) {
-  if ui.is_pressed(:char('u'), help: "undo") { app.undo() }
-  if ui.is_pressed(:char('U'), help: "redo") { app.redo() }
+  if ui.is_pressed(:char('u')) { app.undo() }
+  if ui.is_pressed(:char('U')) { app.redo() }
+  if ui.is_pressed(:char('r')) { commands.reload_lists(edit app, paths) }
   if ui.is_pressed(:char('s'), help: "save") { _ = commands.save(edit app, paths) }
+  if ui.is_pressed(:char('?'), help: "all keys") { app.open(:help) }
   if ui.is_pressed(:char('q'), help: "quit") or ui.is_pressed(:char('c'), mods: :ctrl) {
     commands.quit(edit app)
   }

@@ -183,3 +183,9 @@ test "a variant is pointed out if nesting it may be what's wrong" {
   screen = press(edit tie_break, "\t\r")
   expect screen.contains("Unnest the variant") and not screen.contains("count as one")
 }
+
+test "? lists the keys until it's pressed again" {
+  var app = App.new(outline_of("a"))
+  expect press(edit app, "?").contains("undo, redo")
+  expect not press(edit app, "?").contains("undo, redo")
+}
