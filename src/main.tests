@@ -84,6 +84,24 @@ test "a full disk leaves the table as it was, and the workshop open" with scenar
   })
 }
 
+test "whatever fails during a save, the table is whole, and it's the new one if it says so"
+    with scenarios {
+  scenarios.run(main, autostart: false, () => {
+    write_file("order.csv", a_b)
+    workshop = start()
+    press(workshop, "J", "unsaved changes")
+    simulate(() => {
+      workshop.type_text("s")
+      scenarios.wait(1s)
+    })
+
+    was_confirmed = screen(workshop).contains("Saved.")
+    scenarios.power_loss()
+    saved = read_file("order.csv")
+    expect saved == b_a or (saved == a_b and not was_confirmed)
+  })
+}
+
 test "after SIGTERM, unsaved work is printed and the table is left alone" with scenarios {
   scenarios.run(main, autostart: false, () => {
     write_file("order.csv", a_b)

@@ -2,6 +2,8 @@
 import system { FakeDisk }
 import ./app { Lists }
 import ./notation { notation_of, outline_of }
+import ./index
+import ./trusted
 import ./word_list
 
 with Fs, Disk, FileInfo, FileControl = FakeDisk.new()
@@ -188,4 +190,57 @@ test "? lists the keys until it's pressed again" {
   var app = App.new(outline_of("a"))
   expect press(edit app, "?").contains("undo, redo")
   expect not press(edit app, "?").contains("undo, redo")
+}
+
+type Choice = Int where 0 <= it < 24
+type Choices = List<Choice> where it.size <= 40
+type Extent = Int where 1 <= it <= 100
+
+const key_choices: List<Text> = [
+  "J",
+  "K",
+  "\x1b[A",
+  down,
+  left,
+  right,
+  "\t",
+  "\t\t",
+  "\r",
+  "\x1b",
+  "a",
+  "v",
+  "ach\r",
+  "aö\r",
+  "vâ\r",
+  "d",
+  "dddddd",
+  "u",
+  "U",
+  "g",
+  "s",
+  "?",
+  "\x1b[F",
+  "\x1b[6~",
+]
+
+test "whatever is pressed, on a screen of any size, the results are for the current outline" (
+  choices: Choices,
+  columns: Extent,
+  rows: Extent,
+) {
+  words = word_list.parse("atlas", "Ba\nAb\nÁa\nAa\nA\nCha\nCö\nCa\nBa\n-\n\x1b[2J\n字")
+  var app = App.new(outline_of("a/á b c h"), Lists { sample: words, trusted: [words] })
+  var session = ui.Session.new((columns, rows))
+  for choice in choices {
+    session.send_keys(key_choices[choice])
+    frame = session.render((edit provider) => with ui.View = edit provider {
+      show(edit app, Paths { table: "order.csv" })
+    })
+
+    expect not frame.text().contains("\x1b")
+    expect app.selected < max(app.outline.rows.size, 1)
+    expect app.index.map(entry => entry.word)
+      == index.sort(app.outline, words.words).map(entry => entry.word)
+    expect app.findings[..] == trusted.check(app.outline, [words])
+  }
 }
