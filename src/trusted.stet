@@ -84,7 +84,26 @@ pub fn marks(findings: [Finding], row_count: Size) -> List<Mark> {
 
 pub fn Demand.is_met(self) -> Bool { @earlier < @later }
 
+// Whether the outline sorts no word ahead of the one that's listed before it.
+spec fn is_in_order(letters: Outline, words: [Word]) -> Bool {
+  every next in 1..words.size {
+    not collation.sort_key(letters, words[next].text)
+      .is_before(collation.sort_key(letters, words[next - 1].text))
+  }
+}
+
+// Whether the outline gives the pairs all that they ask.
+spec fn Survey.is_satisfied(self) -> Bool {
+  @impossible.is_empty()
+    and @unlisted.is_empty()
+    and every demand, _ in @demands { demand.is_met() }
+}
+
 pub fn check(letters: Outline, lists: [WordList]) -> List<Finding> {
+  claim if result.is_empty() {
+    every list in lists { is_in_order(letters, list.words) }
+  }
+
   asked = survey(letters, lists)
   var findings = List<Finding>()
   for rank, pairs in asked.unlisted {
@@ -106,10 +125,23 @@ fn is_closed(steps: [Evidence]) -> Bool {
 // Explains each demand that isn't met, with the circles first. No circle is missed, since the
 // outline can't meet all of a circle's demands.
 fn unmet_demands(demands: Map<Demand, List<Pair>>, row_count: Size) -> List<Finding> {
+  claim if result.is_empty() {
+    every demand, _ in demands { demand.is_met() }
+  }
+
+  claim if not result.is_empty() {
+    any demand, _ in demands { not demand.is_met() }
+  }
+
   edges = demands.keys().map(demand => (Int(demand.earlier), Int(demand.later)))
   leads_to = graph.Graph.from_edges(row_count, edges) else panic("a demand names a missing row")
   var circles = List<Finding>(), misplaced = List<Finding>(), explained = Set<Demand>()
   for demand, pairs in demands {
+    invariant if circles.is_empty() { explained.is_empty() }
+    invariant if circles.is_empty() and misplaced.is_empty() {
+      every seen, _ in demands { _rest.has(seen) or seen.is_met() }
+    }
+
     if demand.is_met() or explained.has(demand) { continue }
     if leads_to.shortest_path(demand.later, row => row == demand.earlier) is some(way_back) {
       circle = circle_through([demand.earlier] + way_back, demands)
@@ -132,18 +164,28 @@ fn circle_through(rows: [Int], demands: Map<Demand, List<Pair>>) -> Circle {
 }
 
 fn survey(letters: Outline, lists: [WordList]) -> Survey {
-  var asked = Survey {}
-  for list, trusted in lists {
-    keys = trusted.words.map(word => collation.sort_key(letters, word.text))
-    for next in 1..keys.size {
-      asked.record(
-        Pair { list, at: next - 1 },
-        judge(keys[next - 1], keys[next], letters.rows.size),
-      )
-    }
+  claim if result.is_satisfied() {
+    every list in lists { is_in_order(letters, list.words) }
   }
 
+  var asked = Survey {}
+  for list, trusted in lists { asked.record_list(letters, list, trusted.words) }
   asked
+}
+
+fn Survey.record_list(edit self, letters: Outline, list: Size, words: [Word]) {
+  claim if @is_satisfied() { (old self).is_satisfied() and is_in_order(letters, words) }
+
+  keys = words.map(word => collation.sort_key(letters, word.text))
+  for next in 1..keys.size {
+    invariant if @is_satisfied() {
+      (old self).is_satisfied()
+        and every seen in 1..next { not keys[seen].is_before(keys[seen - 1]) }
+    }
+
+    verdict = judge(keys[next - 1], keys[next], letters.rows.size)
+    @record(Pair { list, at: next - 1 }, verdict)
+  }
 }
 
 fn Survey.record(edit self, pair: Pair, verdict: Verdict) {
