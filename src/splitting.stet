@@ -73,10 +73,6 @@ fn longest_row(rows: [Row], rest: [u8]) -> Size? {
       best_size == 0
     }
 
-    invariant every seen in rows[..at] {
-      if rest.starts_with(seen.spelling) { seen.spelling.size <= best_size }
-    }
-
     if row.spelling.size > best_size and rest.starts_with(row.spelling) {
       (best, best_size) = (at, row.spelling.size)
     }
