@@ -3,7 +3,7 @@
 ## Open questions about the spec
 - **What is a "letter group"?** It's taken to be a letter of several keystrokes, such as `ch`. The outline has no headings that gather letters.
 - **Do capitals count?** They're ignored, since place names begin with one. So a spelling in which `Q` and `q` are different letters can't be described, and `I` always goes with `i`, even in Turkish.
-- **What about characters that aren't listed?** A letter, digit or accent sorts after all the listed letters, and is pointed out. Spaces and punctuation are skipped, unless they're listed.
+- **What about characters that aren't listed?** A letter, digit or accent sorts after all the listed letters, and is pointed out. Spaces, punctuation and symbols are skipped, unless they're listed.
 - **May an order be saved while the trusted lists disagree with it?** Yes, since a list can be the one that's wrong.
 
 ## Rules that must always hold

@@ -15,7 +15,7 @@ import ./view
 data Options {
   table: cli.File,
   index: cli.File?,         // sample words to sort, one on each line
-  trusted: List<cli.File>,  // words that are known to be in order. This may be repeated
+  trusted: List<cli.File>,  // words that are known to be in order
 }
 
 Options is cli.Cli {
