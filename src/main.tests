@@ -1,10 +1,13 @@
 // These tests run the real main on a fake terminal and disk. Time is simulated.
 import extra/tui
-import server/scenarios { HostProcess, becomes_true, read_file, start_command, write_file }
+import server/scenarios {
+  HostProcess, becomes_true, read_file, read_file_bytes, start_command, write_file,
+}
 
 const leave_full_screen = "\x1b[?1049l"
 const a_b = "position,variant,spelling\n1,0,a\n2,0,b\n"
 const b_a = "position,variant,spelling\n1,0,b\n2,0,a\n"
+const only_b = "position,variant,spelling\n1,0,b\n"
 
 fn screen(workshop: HostProcess) -> Text {
   var pane = tui.Pane.new(80, 24, 0)
@@ -62,7 +65,7 @@ test "when two editors save at once, one is asked before replacing the other's o
     editors = [start(), start()]
     press(editors[0], "J", "unsaved changes")
     press(editors[1], "d", "unsaved changes")
-    orders: List<Text> = [b_a, "position,variant,spelling\n1,0,b\n"]
+    orders: List<Text> = [b_a, only_b]
     for editor in editors { editor.type_text("s") }
 
     expect becomes_true(1s, () => editors.any(editor => screen(editor).contains("Replace")))
@@ -71,6 +74,89 @@ test "when two editors save at once, one is asked before replacing the other's o
     expect read_file("order.csv") == orders[1 - asked]
     press(editors[asked], "y", "Saved")
     expect read_file("order.csv") == orders[asked]
+  })
+}
+
+// What someone else may leave in the table's place. Only the first three are valid tables.
+const their_files: List<List<u8>> = [
+  concat(["position,variant,spelling\n1,0,x\n"]),
+  concat(["position,variant,spelling\n1,0,a\n1,1,b\n"]),
+  concat(["position,variant,spelling\n"]),
+  concat(["{a_b}2,0,c\n"]),
+  concat(["{a_b}3,0,\"c"]),
+  concat(["Bangor\nConwy\n"]),
+  concat([a_b, "3,0,", [0xe2], "\n"]),
+  [],
+]
+
+test "a save asks before it replaces anything that someone else has written" with scenarios {
+  is_new = each(false, true)
+  theirs = their_files[each(0..their_files.size)]
+  keys = each("s", "qs")
+  scenarios.run(main, autostart: false, () => {
+    if not is_new { write_file("order.csv", a_b) }
+    workshop = start()
+    press(workshop, "J", "unsaved changes")
+    write_file("order.csv", theirs)
+    press(workshop, keys, "Replace the table?")
+    expect read_file_bytes("order.csv") == theirs
+
+    press(workshop, "y", "Saved")
+    expect read_file("order.csv") is some(saved) and saved.starts_with(b_a)
+  })
+}
+
+test "Escape and Ctrl-C keep their table and my work, and the next save asks again" with scenarios {
+  key = each("\x1b", "\x03")
+  scenarios.run(main, autostart: false, () => {
+    write_file("order.csv", a_b)
+    workshop = start()
+    write_file("order.csv", only_b)
+    press(workshop, "Js", "Replace the table?")
+    press(workshop, key, "all keys")
+    expect not screen(workshop).contains("Replace") and screen(workshop).contains("unsaved changes")
+    expect read_file("order.csv") == only_b
+
+    press(workshop, "s", "Replace the table?")
+    press(workshop, key, "all keys")
+    quit(workshop, "qd")
+    expect read_file("order.csv") == only_b
+  })
+}
+
+test "no key but y replaces their table" with scenarios {
+  scenarios.run(main, autostart: false, () => {
+    write_file("order.csv", a_b)
+    workshop = start()
+    write_file("order.csv", only_b)
+    press(workshop, "Js", "Replace the table?")
+    for key in ' '..='~' {
+      if key != 'y' { workshop.type_text("{Char(key)}") }
+    }
+
+    workshop.type_text("\r\t\r")
+    scenarios.wait(1s)
+    expect screen(workshop).contains("Replace the table?") and read_file("order.csv") == only_b
+  })
+}
+
+test "a save doesn't ask if there's nothing of anyone else's to lose" with scenarios {
+  scenarios.run(main, autostart: false, () => {
+    write_file("order.csv", a_b)
+    workshop = start()
+
+    // Someone else has saved the very same order.
+    write_file("order.csv", b_a)
+    press(workshop, "Js", "Saved")
+
+    // The table is as this editor last saved it.
+    press(workshop, "d", "unsaved changes")
+    press(workshop, "s", "Saved")
+    expect read_file("order.csv") == only_b
+
+    // Someone has put back the order that this editor first opened, which is a change too.
+    write_file("order.csv", a_b)
+    press(workshop, "s", "Replace the table?")
   })
 }
 
