@@ -38,6 +38,8 @@ pub fn Paths.save_table(self, letters: Outline, last_seen: Outline?) {
   })
 }
 
+// This is an update too, since `io.save` wouldn't wait for another editor's save to finish, and
+// that one could then replace this one unasked.
 pub fn Paths.overwrite_table(self, letters: Outline) {
-  io.save(@table, order_table.encode(letters))
+  io.update(@table, _ => order_table.encode(letters).into_bytes())
 }

@@ -21,6 +21,11 @@ fn press(workshop: HostProcess, keys: Str, expected: Str) {
   expect becomes_true(1s, () => screen(workshop).contains(expected))
 }
 
+fn type_and_wait(workshop: HostProcess, keys: Str) {
+  workshop.type_text(keys)
+  scenarios.wait(1s)
+}
+
 fn start(arguments: Str = "order.csv") -> HostProcess {
   workshop = start_command(arguments, has_terminal: true)
   press(workshop, "", "Outline")
@@ -134,8 +139,7 @@ test "no key but y replaces their table" with scenarios {
       if key != 'y' { workshop.type_text("{Char(key)}") }
     }
 
-    workshop.type_text("\r\t\r")
-    scenarios.wait(1s)
+    type_and_wait(workshop, "\r\t\r")
     expect screen(workshop).contains("Replace the table?") and read_file("order.csv") == only_b
   })
 }
@@ -157,6 +161,26 @@ test "a save doesn't ask if there's nothing of anyone else's to lose" with scena
     // Someone has put back the order that this editor first opened, which is a change too.
     write_file("order.csv", a_b)
     press(workshop, "s", "Replace the table?")
+  })
+}
+
+test "a table that replaces another isn't lost to a save that was under way" with scenarios {
+  scenarios.run(main, autostart: false, () => {
+    write_file("order.csv", a_b)
+    replacer = start()
+    write_file("order.csv", only_b)
+    saver = start()
+    press(replacer, "Js", "Replace the table?")
+    press(saver, "ax\r", "unsaved changes")
+
+    simulate(only: [], () => {
+      saver.type_text("s")
+      replacer.type_text("y")
+      scenarios.wait(10s)
+    })
+
+    // The saver either went first or was asked, and has never agreed to replace this table.
+    expect screen(replacer).contains("Saved") and read_file("order.csv") == b_a
   })
 }
 
