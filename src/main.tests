@@ -256,9 +256,44 @@ test "r reads the lists again, and keeps the old ones if it can't" with scenario
   })
 }
 
+test "after r, the index and the findings follow the outline as it's being edited" with scenarios {
+  scenarios.run(main, autostart: false, () => {
+    write_file("order.csv", a_b)
+    write_file("towns.txt", "Ab\n")
+    write_file("atlas.txt", "")
+    workshop = start("order.csv -i towns.txt -t atlas.txt")
+    press(workshop, "J", "unsaved changes")
+
+    write_file("towns.txt", "Aa\nBa\nAb\n")
+    write_file("atlas.txt", "Aaa\nBaa\n")
+    press(workshop, "r", "Aaa before Baa")
+    lines = screen(workshop).lines().map(line => copy line)
+    expect lines[2].contains("b·a") and lines[3].contains("a·b") and lines[4].contains("a·a")
+  })
+}
+
+const list_count = 12
+
+test "every trusted list on the command line is checked, at the start and after r" with scenarios {
+  wrong = each(0..list_count)
+  scenarios.run(main, autostart: false, () => {
+    var arguments = "order.csv"
+    for list in 0..list_count {
+      write_file("list{list}.txt", if list == wrong { "Conwy\nBala\n" } else { "Bala\nRhyl\n" })
+      arguments.add(" -t list{list}.txt")
+    }
+
+    workshop = start(arguments)
+    press(workshop, "", "Conwy before Bala  list{wrong}.txt:1")
+    write_file("list{wrong}.txt", "Bala\nConwy\n")
+    press(workshop, "r", "agrees with {list_count} pairs")
+  })
+}
+
 test "it says why it can't start" with scenarios {
   (arguments, reason) = each(
     ("order.csv --index gone.txt", "gone.txt"),
+    ("order.csv -t towns.txt -t gone.txt", "gone.txt"),
     ("towns.txt", "line 1: expected the heading"),
     ("order.csv", "can't use the terminal"),
   )

@@ -4,7 +4,7 @@ import ./app { Lists }
 import ./notation { notation_of, outline_of }
 import ./index
 import ./trusted
-import ./word_list
+import ./word_list { WordList }
 
 with Fs, Disk, FileInfo, FileControl = FakeDisk.new()
 
@@ -175,6 +175,64 @@ test "Enter shows every pair behind a finding, and what to try" {
   for pair in ["Aaa before Aab", "Aab before Aba", "Aba before Ba", "Ba before Bb"] {
     expect screen.contains("a < b: {pair}")
   }
+}
+
+// Types the keys, and then scrolls down a step at a time. Returns all the screens that were shown.
+fn scroll_through(edit app: App, keys: Str, steps: Size) -> Text {
+  var session = ui.Session.new((80, 24)), shown = ""
+  for step in 0..=steps {
+    session.send_keys(if step == 0 { keys } else { down })
+    frame = session.render((edit provider) => with ui.View = edit provider {
+      show(edit app, Paths { table: "order.csv" })
+    })
+
+    shown.add(frame.text())
+  }
+
+  shown
+}
+
+const many = 60
+
+// Each list has two words, which begin as given and end with the list's number.
+fn numbered_lists(first: Str, second: Str) -> List<WordList> {
+  List.filled_by(many, at => word_list.parse("list{at}", "{first}{at}\n{second}{at}"))
+}
+
+test "all of a problem's pairs can be reached, however many screens they take" {
+  beginnings: List<(Text, Text)> =
+    each([("B", "A")], [("A", "Ö")], [("A", "B"), ("B", "C"), ("C", "A")])
+  lists = beginnings.flat_map(((first, second)) => numbered_lists(first, second))
+  var app = App.new(outline_of("a b c"), Lists { trusted: lists })
+  expect app.findings.size == 1
+
+  shown = scroll_through(edit app, "\t\r", lists.size)
+  for list in lists {
+    expect shown.contains("{list.words[0].text} before {list.words[1].text}  {list.name}:1")
+  }
+}
+
+test "every problem can be reached, however many screens they take" {
+  var app = App.new(outline_of("a"), Lists {
+    trusted: List.filled_by(many, at => word_list.parse("list{at}", "Aa\nA")),
+  })
+
+  shown = scroll_through(edit app, "\t", many)
+  expect shown.contains("{many} problems")
+  for at in 0..many { expect shown.contains("Aa before A  list{at}:1") }
+}
+
+test "every word of the index can be reached, however many screens they take" {
+  var app = with_sample("a", List.filled_by(many, at => "A{at}.").join("\n"))
+  shown = scroll_through(edit app, "\t", many)
+  for at in 0..many { expect shown.contains("A{at}.") }
+}
+
+test "Enter shows the pairs of the problem that's selected" {
+  var app = with_trusted("a b c d", "Ba Ab Da Ca Cd Cc")
+
+  // The panel behind shows only a problem's first pair.
+  expect press(edit app, "\t{down}\r").contains("Cd before Cc  atlas:5")
 }
 
 test "a variant is pointed out if nesting it may be what's wrong" {
