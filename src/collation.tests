@@ -40,3 +40,14 @@ test "spaces and punctuation are skipped unless they're listed, but they part a 
 }
 
 expect sorted("z a", "é,2,b,a,z,") == ",z,a,2,b,é"
+
+test "the last letter counts, however long the words are" {
+  stem = "cha-".repeat(each(1, 8, 16, 200, 40_000))
+  (first, second) = each(("a", "b"), ("a", "á"), ("áa", "ab"), ("", "a"), ("cb", "ch"))
+  expect sorted("a/á b c ch h", "{stem}{second},{stem}{first}") == "{stem}{first},{stem}{second}"
+}
+
+test "an early variant doesn't outweigh a base letter, however much later that is" {
+  stem = "b".repeat(each(1, 16, 200, 70_000))
+  expect sorted("a/á b", "a{stem}b,á{stem}a") == "á{stem}a,a{stem}b"
+}

@@ -1,7 +1,9 @@
 // Compares the sorting and the checking with a slow model that's written from the spec's words. The
 // alphabet is tiny, so that letters overlap and lists contradict each other often.
+import random
 import ./index
 import ./notation { outline_of }
+import ./outline { Outline }
 import ./trusted { Pair }
 import ./word_list { Word, WordList }
 
@@ -144,4 +146,61 @@ test "the findings agree with trying every order" (
   pairs = neighbors(lists)
   expect Set.of(blamed + hopeless) == Set.of(pairs.filter(pair => not model.agrees(lists, pair)))
   expect has_circle == (not model.can_satisfy(lists, pairs.filter(pair => not hopeless.has(pair))))
+}
+
+// The tests above can't make a circle of more than five letters. This one has a to z, with one
+// letter to a word, and measures the way from each letter to each other instead of trying orders.
+const letter_count = 26
+const no_way = 1000
+
+type Letter = Int where 0 <= it < letter_count
+type Shortcuts = List<(Letter, Letter)> where it.size <= 6
+
+// Returns the fewest steps from each letter to each other, by Floyd and Warshall's method.
+fn distances(steps: [(Letter, Letter)]) -> List<List<Int>> {
+  var fewest = List.filled(letter_count, List.filled(letter_count, no_way))
+  for (from, to) in steps { fewest[from][to] = 1 }
+  for via in 0..letter_count {
+    for from in 0..letter_count {
+      for to in 0..letter_count {
+        fewest[from][to] = min(fewest[from][to], fewest[from][via] + fewest[via][to])
+      }
+    }
+  }
+
+  fewest
+}
+
+fn letter_word(letter: Letter) -> Word { Word { text: "{Char(u8('a' + letter))}", line: 1 } }
+
+test "long circles agree with measuring every way back" (
+  seed: u32,
+  shortcuts: Shortcuts,
+  ring_size: Letter,
+) {
+  // A chain runs through the shuffled letters, and one step leads back to its start.
+  var chain = List.filled_by(letter_count, at => Letter(at)), rng = random.new(seed)
+  rng.shuffle(edit chain)
+  links = List.filled_by(letter_count - 1, at => (chain[at], chain[at + 1]))
+  steps = (links + [(chain[ring_size], chain[0])] + shortcuts).filter(((from, to)) => from != to)
+  lists = steps.map(((from, to)) => WordList { words: [letter_word(from), letter_word(to)] })
+  fewest = distances(steps)
+
+  var circled = Set<(Letter, Letter)>(), misplaced = Set<(Letter, Letter)>()
+  for finding in trusted.check(Outline.a_to_z(), lists) {
+    match finding {
+      :circle(circle) => {
+        shown = circle.map(step => steps[step.pairs[0].list])
+        for at, (_, to) in shown { expect to == shown[(at + 1) % shown.size].0 }
+        expect shown.size == 1 + fewest[shown[0].1][shown[0].0]
+        circled.extend(shown.filter(((from, to)) => from > to))
+      }
+      :misplaced(evidence) => misplaced.extend(evidence.pairs.map(pair => steps[pair.list]))
+      :prefix(_) | :unlisted(_, _) => panic("each word is one listed letter")
+    }
+  }
+
+  unmet = steps.filter(((from, to)) => from > to)
+  expect circled == Set.of(unmet.filter(((from, to)) => fewest[to][from] < no_way))
+  expect misplaced == Set.of(unmet.filter(((from, to)) => fewest[to][from] == no_way))
 }

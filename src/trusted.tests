@@ -80,3 +80,24 @@ test "a circle can come from a missing letter group, or from wrong nesting" {
   expect findings("a n/ñ u", ["a nu ña u"]).size == 1
   expect findings("a n ñ u", ["a nu ña u"]).is_empty()
 }
+
+test "a pair is judged by its last letters, however long the words are" {
+  stem = "ab".repeat(each(8, 200, 40_000))
+  (first, second, blame) = each(("b", "a", "b<a"), ("á", "a", "á<a"), ("a", "", "prefix"))
+  pair = "{stem}{first} {stem}{second}"
+  expect findings("a/á b", [pair]) == ["{blame} ({pair})"]
+}
+
+test "a circle is found however long it is, and one step fewer is no circle" {
+  size = each(2, 3, 6, 7, 27, 300)
+  letters = List.filled_by(size, at => "x{at}y")
+  notation = letters.join(" ")
+  back = "{letters[size - 1]} {letters[0]}"
+  back_text = "{letters[size - 1]}<{letters[0]} ({back})"
+  steps = List.filled_by(size - 1, at => {
+    "{letters[at]}<{letters[at + 1]} ({letters[at]} {letters[at + 1]})"
+  })
+
+  expect findings(notation, [notation, back]) == ["circle {back_text} {steps.join(" ")}"]
+  expect findings(notation, [letters[1..].join(" "), back]) == [back_text]
+}
