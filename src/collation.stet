@@ -2,7 +2,7 @@
 import unicode
 import ./outline { Outline }
 import ./spellings
-import ./splitting { Unit }
+import ./splitting { Piece, Unit }
 
 // A letter's place in the order, where lower comes first. For a listed spelling, it's the row.
 // Unlisted characters follow the last row, in Unicode's order.
@@ -16,7 +16,23 @@ pub data SortKey { bases: List<Rank>, forms: List<Rank> } where bases.size == fo
 // variants at a position, or nothing.
 pub type Difference = base(Size) | length | variant(Size) | tie
 
+// Whether a piece has any part in the order.
+spec fn counts(piece: Piece) -> Bool { not (piece.unit is :unlisted(char) and is_skipped(char)) }
+
+spec fn place(piece: Piece, row_count: Int) -> Int {
+  match piece.unit {
+    :listed(row) => row
+    :unlisted(char) => row_count + Int(char)
+  }
+}
+
 pub fn sort_key(letters: Outline, word: Str) -> SortKey {
+  // The key has every piece of the whole word that counts, in order, and nothing else.
+  claim result.forms
+    == splitting.split(letters, spellings.fold(word))
+      .filter(piece => counts(piece))
+      .map(piece => place(piece, letters.rows.size))
+
   claim every at, form in result.forms {
     result.bases[at] == if form < letters.rows.size { letters.base_of(form) } else { form }
   }

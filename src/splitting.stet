@@ -7,7 +7,7 @@ pub type Unit = listed(Size) | unlisted(Char)
 // A unit, and the bytes of the word that it covers.
 pub data Piece { unit: Unit, start: Size, end: Size }
 
-// Whether this piece is the longest listed spelling at its place, or there's none to take.
+// Whether this piece is the longest listed spelling at its place, or else just the next character.
 spec fn is_longest(piece: Piece, rows: [Row], word: [u8]) -> Bool {
   piece.start < piece.end <= word.size and match piece.unit {
     :listed(at) => at < rows.size
@@ -17,7 +17,10 @@ spec fn is_longest(piece: Piece, rows: [Row], word: [u8]) -> Bool {
           row.spelling.size <= piece.end - piece.start
         }
       }
-    :unlisted(_) => every row in rows { not word[piece.start..].starts_with(row.spelling) }
+    :unlisted(char) => word.decode_char(piece.start) is some((found, size))
+      and found == char
+      and piece.end == piece.start + size
+      and every row in rows { not word[piece.start..].starts_with(row.spelling) }
   }
 }
 
