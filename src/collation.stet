@@ -111,7 +111,22 @@ pub fn sorted_positions(keys: [SortKey]) -> List<Size> {
     every earlier in 0..later { not keys[result[later]].is_before(keys[result[earlier]]) }
   }
 
+  claim every later in 0..result.size {
+    every earlier in 0..later {
+      result[earlier] < result[later] or keys[result[earlier]].is_before(keys[result[later]])
+    }
+  }
+
   var positions = List.filled_by(keys.size, at => Size(at))
+  spec unsorted = positions
   positions.sort_with((a, b) => keys[a].is_before(keys[b]))
+  prove every later in 0..positions.size {
+    every earlier in 0..later {
+      if not keys[positions[earlier]].is_before(keys[positions[later]]) {
+        positions[earlier] < positions[later]
+      }
+    }
+  }
+
   positions
 }
