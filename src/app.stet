@@ -33,7 +33,7 @@ pub type App {
   pub readonly index: Frozen<List<index.Entry>>,
   pub readonly findings: Frozen<List<Finding>>,
   pub readonly selected_finding: Size = 0,
-  pub readonly marks: List<Mark> = [],
+  pub readonly marks: List<Mark>,
   // Counts the changes to the outline.
   pub readonly revision: Int = 0,
   pub readonly dialog: Dialog = :closed,
@@ -42,20 +42,24 @@ pub type App {
   past: List<Snapshot> = [],
   future: List<Snapshot> = [],
 }
+  // The results are always those of the current outline and the current lists.
+  claim index.is_sorted(@index, @outline, @lists.sample.words)
+  claim @findings[..] == trusted.check(@outline, @lists.trusted)
+  claim @marks == trusted.marks(@findings, @outline.rows.size)
 
 pub fn App.new(take saved: Outline?, take lists: Lists = Lists {}) -> App {
   letters = saved else Outline.a_to_z()
   sorted = index.sort(letters, lists.sample.words)
-  var app = App {
+  findings = trusted.check(letters, lists.trusted)
+  marks = trusted.marks(findings, letters.rows.size)
+  App {
     outline: letters,
     saved,
     lists: Frozen.of(lists),
     index: Frozen.of(sorted),
-    findings: Frozen.of(List<Finding>()),
+    findings: Frozen.of(findings),
+    marks,
   }
-
-  app.check()
-  app
 }
 
 // Makes a change that can be undone.
@@ -82,23 +86,34 @@ fn App.snapshot(self) -> Snapshot {
   Snapshot { outline: Frozen.of(@outline), selected: @selected }
 }
 
-// Every change to the outline goes through here, so that the index and the findings follow it.
 fn App.set_outline(edit self, take letters: Outline, selected: Size) {
-  @index = Frozen.of(index.sort_again(letters, @lists.sample.words, @index))
-  @outline = letters
+  sorted = index.sort_again(letters, @lists.sample.words, @index)
+  @set_inputs(letters, @lists, sorted)
   @selected = selected
   @revision += 1
-  @check()
 }
 
 pub fn App.replace_lists(edit self, take lists: Lists) {
-  @index = Frozen.of(index.sort(@outline, lists.sample.words))
-  @lists = Frozen.of(lists)
-  @check()
+  claim @lists.sample == (old lists).sample and @lists.trusted == (old lists).trusted
+  claim @outline == old @outline
+
+  sorted = index.sort(@outline, lists.sample.words)
+  @set_inputs(@outline, Frozen.of(lists), sorted)
   @notice = :done("The word lists were read again.")
 }
 
-fn App.check(edit self) {
+// Every change to the outline or the lists goes through here, so that the results follow it.
+fn App.set_inputs(
+  edit self,
+  take letters: Outline,
+  take lists: Frozen<Lists>,
+  take sorted: List<index.Entry>,
+) {
+  proved require index.is_sorted(sorted, letters, lists.sample.words)
+
+  @outline = letters
+  @lists = lists
+  @index = Frozen.of(sorted)
   @findings = Frozen.of(trusted.check(@outline, @lists.trusted))
   @marks = trusted.marks(@findings, @outline.rows.size)
   @selected_finding = 0
