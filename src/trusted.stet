@@ -1,6 +1,8 @@
 // Checks an outline against the lists that the editor trusts to be in order.
 //
 // Only neighboring words are compared. If each is in order with the next, the whole list is.
+part trusted_proofs
+
 import graph
 import ./collation { Rank, SortKey }
 import ./outline { Outline }
@@ -84,19 +86,60 @@ pub fn marks(findings: [Finding], row_count: Size) -> List<Mark> {
 
 pub fn Demand.is_met(self) -> Bool { @earlier < @later }
 
-// Whether the outline sorts no word ahead of the one that's listed before it.
+// Whether the outline sorts no word ahead of any that's listed before it.
 spec fn is_in_order(letters: Outline, words: [Word]) -> Bool {
-  every next in 1..words.size {
-    not collation.sort_key(letters, words[next].text)
-      .is_before(collation.sort_key(letters, words[next - 1].text))
+  every later in 0..words.size {
+    every earlier in 0..later {
+      not collation.sort_key(letters, words[later].text)
+        .is_before(collation.sort_key(letters, words[earlier].text))
+    }
   }
 }
 
-// Whether the outline gives the pairs all that they ask.
-spec fn Survey.is_satisfied(self) -> Bool {
-  @impossible.is_empty()
-    and @unlisted.is_empty()
-    and every demand, _ in @demands { demand.is_met() }
+// Returns none if the lists have no such pair.
+fn Pair.keys(self, letters: Outline, lists: [WordList]) -> (SortKey, SortKey)? {
+  if @list >= lists.size or @at + 1 >= lists[@list].words.size { return none }
+  words = lists[@list].words
+  (collation.sort_key(letters, words[@at].text), collation.sort_key(letters, words[@at + 1].text))
+}
+
+// Whether the outline sorts the pair's words the other way around.
+spec fn Pair.disagrees(self, letters: Outline, lists: [WordList]) -> Bool {
+  @keys(letters, lists) is some((first, second)) and second.is_before(first)
+}
+
+spec fn Finding.has_pair(self, pair: Pair) -> Bool {
+  match self {
+    :circle(steps) => any step in steps { step.pairs.has(pair) }
+    :misplaced(evidence) => evidence.pairs.has(pair)
+    :prefix(only) => only == pair
+    :unlisted(_, pairs) => pairs.has(pair)
+  }
+}
+
+// Whether the survey has filed the pair under this verdict.
+spec fn Survey.has(self, pair: Pair, verdict: Verdict) -> Bool {
+  match verdict {
+    :nothing => true
+    :order(demand) => @demands.get(demand) is some(pairs) and pairs.has(pair)
+    :impossible => @impossible.has(pair)
+    :listing(rank) => @unlisted.get(rank) is some(pairs) and pairs.has(pair)
+  }
+}
+
+// Whether the pair has been filed, if the lists have it.
+spec fn Survey.covers(self, pair: Pair, letters: Outline, lists: [WordList]) -> Bool {
+  if pair.keys(letters, lists) is some((first, second)) {
+    @has(pair, judge(first, second, letters.rows.size))
+  }
+}
+
+spec fn Finding.has_evidence(self, demand: Demand, pairs: [Pair]) -> Bool {
+  match self {
+    :circle(steps) => any step in steps { step.demand == demand and step.pairs == pairs }
+    :misplaced(evidence) => evidence.demand == demand and evidence.pairs == pairs
+    :prefix(_) | :unlisted(_, _) => false
+  }
 }
 
 pub fn check(letters: Outline, lists: [WordList]) -> List<Finding> {
@@ -104,16 +147,35 @@ pub fn check(letters: Outline, lists: [WordList]) -> List<Finding> {
     every list in lists { is_in_order(letters, list.words) }
   }
 
-  asked = survey(letters, lists)
-  var findings = List<Finding>()
-  for rank, pairs in asked.unlisted {
-    findings.push(:unlisted(collation.unlisted_char(letters, rank), pairs))
+  claim every pair: Pair {
+    if pair.disagrees(letters, lists) {
+      any finding in result { finding.has_pair(pair) }
+    }
   }
 
-  findings.append(unmet_demands(asked.demands, letters.rows.size))
+  asked = survey(letters, lists)
+  unlisted = asked.unlisted.map(
+    (rank, pairs) => Finding.unlisted(collation.unlisted_char(letters, rank), pairs)
+  )
+  unmet = unmet_demands(asked.demands, letters.rows.size)
+  prefixes = asked.impossible.map(pair => Finding.prefix(pair))
+  prove every pair: Pair {
+    if pair.disagrees(letters, lists) {
+      (any finding in unlisted { finding.has_pair(pair) })
+        or (any finding in unmet { finding.has_pair(pair) })
+        or (any finding in prefixes { finding.has_pair(pair) })
+    }
+  }
 
-  for pair in asked.impossible { findings.push(:prefix(pair)) }
-  findings
+  prove every list in 0..lists.size {
+    if unlisted.is_empty() and unmet.is_empty() and prefixes.is_empty() {
+      is_in_order(letters, lists[list].words)
+    }
+  } by {
+    agreeing_list_is_in_order(letters, lists, list)
+  }
+
+  unlisted + unmet + prefixes
 }
 
 fn is_closed(steps: [Evidence]) -> Bool {
@@ -125,8 +187,8 @@ fn is_closed(steps: [Evidence]) -> Bool {
 // Explains each demand that isn't met, with the circles first. No circle is missed, since the
 // outline can't meet all of a circle's demands.
 fn unmet_demands(demands: Map<Demand, List<Pair>>, row_count: Size) -> List<Finding> {
-  claim if result.is_empty() {
-    every demand, _ in demands { demand.is_met() }
+  claim every demand, pairs in demands {
+    demand.is_met() or any finding in result { finding.has_evidence(demand, pairs) }
   }
 
   claim if not result.is_empty() {
@@ -137,15 +199,23 @@ fn unmet_demands(demands: Map<Demand, List<Pair>>, row_count: Size) -> List<Find
   leads_to = graph.Graph.from_edges(row_count, edges) else panic("a demand names a missing row")
   var circles = List<Finding>(), misplaced = List<Finding>(), explained = Set<Demand>()
   for demand, pairs in demands {
-    invariant if circles.is_empty() { explained.is_empty() }
-    invariant if circles.is_empty() and misplaced.is_empty() {
-      every seen, _ in demands { _rest.has(seen) or seen.is_met() }
+    invariant every seen, its_pairs in demands {
+      if explained.has(seen) {
+        any finding in circles { finding.has_evidence(seen, its_pairs) }
+      }
+    }
+
+    invariant every seen, its_pairs in demands {
+      _rest.has(seen)
+        or seen.is_met()
+        or explained.has(seen)
+        or any finding in misplaced { finding.has_evidence(seen, its_pairs) }
     }
 
     if demand.is_met() or explained.has(demand) { continue }
     if leads_to.shortest_path(demand.later, row => row == demand.earlier) is some(way_back) {
-      circle = circle_through([demand.earlier] + way_back, demands)
-      for step in circle { explained.add(step.demand) }
+      circle = circle_through(demand, way_back, demands)
+      explained.extend(circle.map(step => step.demand))
       circles.push(:circle(circle))
     } else {
       misplaced.push(:misplaced(Evidence { demand, pairs }))
@@ -155,32 +225,55 @@ fn unmet_demands(demands: Map<Demand, List<Pair>>, row_count: Size) -> List<Find
   circles + misplaced
 }
 
-// `rows` ends where it begins.
-fn circle_through(rows: [Int], demands: Map<Demand, List<Pair>>) -> Circle {
-  List.filled_by(rows.size - 1, at => {
-    demand = Demand { earlier: rows[at], later: rows[at + 1] }
+// `way_back` has the rows from the later one of `first` to its earlier one.
+fn circle_through(first: Demand, way_back: [Int], demands: Map<Demand, List<Pair>>) -> Circle {
+  claim result[0].demand == first
+  claim every step in result { demands.get(step.demand) == step.pairs }
+
+  List.filled_by(way_back.size, at => {
+    demand = if at == 0 { first } else { Demand { earlier: way_back[at - 1], later: way_back[at] } }
     Evidence { demand, pairs: demands.get(demand) else panic("every edge is a demand") }
   })
 }
 
 fn survey(letters: Outline, lists: [WordList]) -> Survey {
-  claim if result.is_satisfied() {
-    every list in lists { is_in_order(letters, list.words) }
+  claim every pair: Pair { result.covers(pair, letters, lists) }
+
+  claim every list in 0..lists.size {
+    every word in lists[list].words { collation.sort_key(letters, word.text) returns _ }
   }
 
   var asked = Survey {}
-  for list, trusted in lists { asked.record_list(letters, list, trusted.words) }
+  for list in 0..lists.size {
+    invariant every done in 0..list {
+      every word in lists[done].words { collation.sort_key(letters, word.text) returns _ }
+    }
+
+    invariant every pair: Pair {
+      if pair.list < list { asked.covers(pair, letters, lists) }
+    }
+
+    asked.record_list(letters, lists, list)
+  }
+
   asked
 }
 
-fn Survey.record_list(edit self, letters: Outline, list: Size, words: [Word]) {
-  claim if @is_satisfied() { (old self).is_satisfied() and is_in_order(letters, words) }
+fn Survey.record_list(edit self, letters: Outline, lists: [WordList], list: Size) {
+  require list < lists.size
+  claim every word in lists[list].words { collation.sort_key(letters, word.text) returns _ }
+  claim every pair: Pair {
+    if pair.list == list or (old self).covers(pair, letters, lists) {
+      @covers(pair, letters, lists)
+    }
+  }
 
-  keys = words.map(word => collation.sort_key(letters, word.text))
+  keys = lists[list].words.map(word => collation.sort_key(letters, word.text))
   for next in 1..keys.size {
-    invariant if @is_satisfied() {
-      (old self).is_satisfied()
-        and every seen in 1..next { not keys[seen].is_before(keys[seen - 1]) }
+    invariant every pair: Pair {
+      if (pair.list == list and pair.at + 1 < next) or (old self).covers(pair, letters, lists) {
+        @covers(pair, letters, lists)
+      }
     }
 
     verdict = judge(keys[next - 1], keys[next], letters.rows.size)
@@ -189,6 +282,12 @@ fn Survey.record_list(edit self, letters: Outline, list: Size, words: [Word]) {
 }
 
 fn Survey.record(edit self, pair: Pair, verdict: Verdict) {
+  claim every other: Pair {
+    every filed: Verdict {
+      @has(other, filed) == ((old self).has(other, filed) or (other == pair and filed == verdict))
+    }
+  }
+
   match verdict {
     :nothing => {}
     :order(demand) => @demands.get_or_insert(demand, []).push(pair)
