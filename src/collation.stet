@@ -75,6 +75,22 @@ spec fn precedes(a: [Int], b: [Int]) -> Bool {
   any at in 0..=a.size { wins_at(a, b, at) }
 }
 
+// Whether the lists agree up to a place where `a` has one rank and `b` has another.
+spec fn first_differ_by(a: [Int], b: [Int], in_a: Int, in_b: Int) -> Bool {
+  in_a != in_b and any at in 0..min(a.size, b.size) {
+    a[at] == in_a and b[at] == in_b and every i in 0..at { a[i] == b[i] }
+  }
+}
+
+// Whether it's this word's `own` letter and the other word's `others` that decide between them.
+pub spec fn SortKey.is_decided_by(self, other: SortKey, own: Int, others: Int) -> Bool {
+  if @bases != other.bases {
+    first_differ_by(@bases, other.bases, own, others)
+  } else {
+    first_differ_by(@forms, other.forms, own, others)
+  }
+}
+
 pub fn SortKey.is_before(self, other: SortKey) -> Bool {
   claim if @bases != other.bases { result == precedes(@bases, other.bases) }
   claim if @bases == other.bases { result == precedes(@forms, other.forms) }

@@ -108,6 +108,30 @@ spec fn Pair.disagrees(self, letters: Outline, lists: [WordList]) -> Bool {
   @keys(letters, lists) is some((first, second)) and second.is_before(first)
 }
 
+// Whether the pair's order comes down to the demand's two rows.
+spec fn Pair.makes(self, demand: Demand, letters: Outline, lists: [WordList]) -> Bool {
+  demand.earlier < letters.rows.size
+    and demand.later < letters.rows.size
+    and @keys(letters, lists) is some((first, second))
+    and first.is_decided_by(second, demand.earlier, demand.later)
+}
+
+// Whether there are pairs, and each of them makes the demand.
+spec fn all_make(pairs: [Pair], demand: Demand, letters: Outline, lists: [WordList]) -> Bool {
+  not pairs.is_empty() and every pair in pairs { pair.makes(demand, letters, lists) }
+}
+
+// Whether the finding's pairs really are in the lists, and show what it says they do.
+spec fn Finding.is_true(self, letters: Outline, lists: [WordList]) -> Bool {
+  match self {
+    :circle(steps) => every step in steps { all_make(step.pairs, step.demand, letters, lists) }
+    :misplaced(evidence) => all_make(evidence.pairs, evidence.demand, letters, lists)
+      and evidence.demand.earlier > evidence.demand.later
+    :prefix(pair) => pair.disagrees(letters, lists)
+    :unlisted(_, _) => true
+  }
+}
+
 spec fn Finding.has_pair(self, pair: Pair) -> Bool {
   match self {
     :circle(steps) => any step in steps { step.pairs.has(pair) }
@@ -134,6 +158,22 @@ spec fn Survey.covers(self, pair: Pair, letters: Outline, lists: [WordList]) -> 
   }
 }
 
+// Whether no pair has been filed under a demand that it doesn't make, or wrongly as impossible.
+spec fn Survey.is_true(self, letters: Outline, lists: [WordList]) -> Bool {
+  (every demand, pairs in @demands { all_make(pairs, demand, letters, lists) })
+    and every pair in @impossible { pair.disagrees(letters, lists) }
+}
+
+// Whether the finding is about demands, and has them just as they were filed.
+spec fn Finding.is_drawn_from(self, demands: Map<Demand, List<Pair>>) -> Bool {
+  match self {
+    :circle(steps) => every step in steps { demands.get(step.demand) == step.pairs }
+    :misplaced(evidence) =>
+      demands.get(evidence.demand) == evidence.pairs and not evidence.demand.is_met()
+    :prefix(_) | :unlisted(_, _) => false
+  }
+}
+
 spec fn Finding.has_evidence(self, demand: Demand, pairs: [Pair]) -> Bool {
   match self {
     :circle(steps) => any step in steps { step.demand == demand and step.pairs == pairs }
@@ -147,6 +187,8 @@ pub fn check(letters: Outline, lists: [WordList]) -> List<Finding> {
     every list in lists { is_in_order(letters, list.words) }
   }
 
+  // Nothing is made up, and no pair that disagrees is left out.
+  claim every finding in result { finding.is_true(letters, lists) }
   claim every pair: Pair {
     if pair.disagrees(letters, lists) {
       any finding in result { finding.has_pair(pair) }
@@ -191,6 +233,7 @@ fn unmet_demands(demands: Map<Demand, List<Pair>>, row_count: Size) -> List<Find
     demand.is_met() or any finding in result { finding.has_evidence(demand, pairs) }
   }
 
+  claim every finding in result { finding.is_drawn_from(demands) }
   claim if not result.is_empty() {
     any demand, _ in demands { not demand.is_met() }
   }
@@ -199,6 +242,8 @@ fn unmet_demands(demands: Map<Demand, List<Pair>>, row_count: Size) -> List<Find
   leads_to = graph.Graph.from_edges(row_count, edges) else panic("a demand names a missing row")
   var circles = List<Finding>(), misplaced = List<Finding>(), explained = Set<Demand>()
   for demand, pairs in demands {
+    invariant every finding in circles { finding.is_drawn_from(demands) }
+    invariant every finding in misplaced { finding.is_drawn_from(demands) }
     invariant every seen, its_pairs in demands {
       if explained.has(seen) {
         any finding in circles { finding.has_evidence(seen, its_pairs) }
@@ -237,6 +282,7 @@ fn circle_through(first: Demand, way_back: [Int], demands: Map<Demand, List<Pair
 }
 
 fn survey(letters: Outline, lists: [WordList]) -> Survey {
+  claim result.is_true(letters, lists)
   claim every pair: Pair { result.covers(pair, letters, lists) }
 
   claim every list in 0..lists.size {
@@ -245,6 +291,7 @@ fn survey(letters: Outline, lists: [WordList]) -> Survey {
 
   var asked = Survey {}
   for list in 0..lists.size {
+    invariant asked.is_true(letters, lists)
     invariant every done in 0..list {
       every word in lists[done].words { collation.sort_key(letters, word.text) returns _ }
     }
@@ -261,6 +308,7 @@ fn survey(letters: Outline, lists: [WordList]) -> Survey {
 
 fn Survey.record_list(edit self, letters: Outline, lists: [WordList], list: Size) {
   require list < lists.size
+  claim if (old self).is_true(letters, lists) { @is_true(letters, lists) }
   claim every word in lists[list].words { collation.sort_key(letters, word.text) returns _ }
   claim every pair: Pair {
     if pair.list == list or (old self).covers(pair, letters, lists) {
@@ -270,6 +318,7 @@ fn Survey.record_list(edit self, letters: Outline, lists: [WordList], list: Size
 
   keys = lists[list].words.map(word => collation.sort_key(letters, word.text))
   for next in 1..keys.size {
+    invariant if (old self).is_true(letters, lists) { @is_true(letters, lists) }
     invariant every pair: Pair {
       if (pair.list == list and pair.at + 1 < next) or (old self).covers(pair, letters, lists) {
         @covers(pair, letters, lists)
@@ -303,6 +352,14 @@ fn judge(first: SortKey, second: SortKey, row_count: Size) -> Verdict {
     :order(demand) => demand.is_met() == (not second.is_before(first))
     :impossible => second.is_before(first)
     :listing(rank) => rank >= row_count
+  }
+
+  // A pair makes a demand exactly when two listed letters decide it.
+  claim every demand: Demand {
+    (result == :order(demand))
+      == (demand.earlier < row_count
+        and demand.later < row_count
+        and first.is_decided_by(second, demand.earlier, demand.later))
   }
 
   (earlier, later) = match first.difference(second) {
