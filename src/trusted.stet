@@ -3,7 +3,7 @@
 // Only neighboring words are compared. If each is in order with the next, the whole list is.
 part trusted_proofs
 
-import graph
+import ./circles
 import ./collation { Rank, SortKey }
 import ./outline { Outline }
 import ./word_list { Word, WordList }
@@ -132,6 +132,20 @@ spec fn Finding.is_true(self, letters: Outline, lists: [WordList]) -> Bool {
   }
 }
 
+// Whether the demands form a circle, and some pair in the lists makes each of them.
+spec fn is_demanded_circle(ring: [Demand], letters: Outline, lists: [WordList]) -> Bool {
+  circles.is_circle(ring) and every demand in ring {
+    any pair: Pair { pair.makes(demand, letters, lists) }
+  }
+}
+
+// Whether a circle is shown, and none of the ring's demands is called a plain misplacement.
+spec fn show_circle(findings: [Finding], ring: [Demand]) -> Bool {
+  (any finding in findings { finding is :circle(_) }) and every finding in findings {
+    not (finding is :misplaced(evidence) and ring.has(evidence.demand))
+  }
+}
+
 spec fn Finding.has_pair(self, pair: Pair) -> Bool {
   match self {
     :circle(steps) => any step in steps { step.pairs.has(pair) }
@@ -195,7 +209,18 @@ pub fn check(letters: Outline, lists: [WordList]) -> List<Finding> {
     }
   }
 
+  // No circle is missed, whatever its length.
+  claim every ring: List<Demand> {
+    if is_demanded_circle(ring, letters, lists) { show_circle(result, ring) }
+  }
+
   asked = survey(letters, lists)
+  prove every ring: List<Demand> {
+    if is_demanded_circle(ring, letters, lists) {
+      every step in ring { asked.demands.has(step) }
+    }
+  }
+
   unlisted = asked.unlisted.map(
     (rank, pairs) => Finding.unlisted(collation.unlisted_char(letters, rank), pairs)
   )
@@ -238,15 +263,26 @@ fn unmet_demands(demands: Map<Demand, List<Pair>>, row_count: Size) -> List<Find
     any demand, _ in demands { not demand.is_met() }
   }
 
-  edges = demands.keys().map(demand => (Int(demand.earlier), Int(demand.later)))
-  leads_to = graph.Graph.from_edges(row_count, edges) else panic("a demand names a missing row")
-  var circles = List<Finding>(), misplaced = List<Finding>(), explained = Set<Demand>()
+  claim every ring: List<Demand> {
+    if circles.is_circle(ring) and every step in ring { demands.has(step) } {
+      show_circle(result, ring)
+    }
+  }
+
+  leads_to = circles.graph_of(demands.keys(), row_count)
+  circular = circles.unmet_on_circles(demands.keys(), row_count)
+  var closed = List<Finding>(), misplaced = List<Finding>(), explained = Set<Demand>()
   for demand, pairs in demands {
-    invariant every finding in circles { finding.is_drawn_from(demands) }
-    invariant every finding in misplaced { finding.is_drawn_from(demands) }
+    invariant every finding in closed { finding.is_drawn_from(demands) and finding is :circle(_) }
+    invariant every finding in misplaced {
+      finding.is_drawn_from(demands)
+        and finding is :misplaced(evidence)
+        and not circular.has(evidence.demand)
+    }
+
     invariant every seen, its_pairs in demands {
       if explained.has(seen) {
-        any finding in circles { finding.has_evidence(seen, its_pairs) }
+        any finding in closed { finding.has_evidence(seen, its_pairs) }
       }
     }
 
@@ -258,16 +294,26 @@ fn unmet_demands(demands: Map<Demand, List<Pair>>, row_count: Size) -> List<Find
     }
 
     if demand.is_met() or explained.has(demand) { continue }
-    if leads_to.shortest_path(demand.later, row => row == demand.earlier) is some(way_back) {
+    if circular.has(demand) {
+      way_back = leads_to.shortest_path(demand.later, row => row == demand.earlier)
+        else panic("a demand on a circle has a way back")
       circle = circle_through(demand, way_back, demands)
       explained.extend(circle.map(step => step.demand))
-      circles.push(:circle(circle))
+      closed.push(:circle(circle))
     } else {
       misplaced.push(:misplaced(Evidence { demand, pairs }))
     }
   }
 
-  circles + misplaced
+  prove every ring: List<Demand> {
+    if circles.is_circle(ring) and every step in ring { demands.has(step) } {
+      show_circle(closed + misplaced, ring)
+    }
+  } by {
+    circles.one_is_unmet(ring)
+  }
+
+  closed + misplaced
 }
 
 // `way_back` has the rows from the later one of `first` to its earlier one.
