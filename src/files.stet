@@ -11,6 +11,8 @@ pub data Paths { table: Path, index: Path? = none, trusted: List<Path> = [] }
 pub data ChangedElsewhere {}
 
 pub fn Paths.read_lists(self) -> Lists {
+  claim if succeeds { result.trusted.size == @trusted.size }
+
   Lists {
     sample: if @index is some(path) { read_list(path) } else { WordList {} },
     trusted: @trusted.map(path => read_list(path)),
@@ -27,7 +29,17 @@ pub fn Paths.read_table(self) -> Outline? {
 
 // `last_seen` is what the table held when it was last read or saved.
 pub fn Paths.save_table(self, letters: Outline, last_seen: Outline?) {
+  claim never uses files except [io.update]
+  claim io.update.calls.size <= 1
+
   io.update(@table, contents => {
+    // A file is replaced only if it's a valid table, with an order that this editor knows of.
+    claim if succeeds and contents is some(bytes) {
+      bytes.utf8() is some(text)
+        and order_table.decode(text) returns found
+        and (found == last_seen or found == letters)
+    }
+
     if contents is some(bytes) {
       text = bytes.utf8() else fail ChangedElsewhere {}
       found = order_table.decode(text) catch _ { fail ChangedElsewhere {} }

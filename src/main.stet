@@ -22,6 +22,12 @@ Options is cli.Cli {
   table as "TABLE", index as "-i --index FILE", trusted as "-t --trusted FILE"
 }
 
+// There are just two ways to write a file, and the one that doesn't check first is the view's
+// alone.
+claim never uses files except [files.read, Paths.save_table, Paths.overwrite_table]
+
+claim never uses Paths.overwrite_table except [view.show]
+
 // How long the program has to finish after a signal such as SIGTERM.
 const time_to_stop = 5s
 

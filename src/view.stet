@@ -11,6 +11,11 @@ import ./outline_panel
 
 // This runs again after every key, so the state changes only inside a handler.
 pub fn show(edit app: App, paths: Paths) {
+  // Only y replaces someone else's table.
+  claim before Paths.overwrite_table(_, _) {
+    last ui.is_pressed(key, _, _) returned true and key == :char('y')
+  }
+
   // A notice stays until the next key.
   ui.intercept_keys(_ => {
     app.clear_notice()
