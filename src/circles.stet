@@ -60,6 +60,7 @@ pub fn unmet_on_circles(demands: [Demand], row_count: Size) -> Set<Demand> {
 }
 
 fn rows_reached(leads_to: graph.Graph, start: Size) -> Set<Size> {
+  require start < leads_to.node_count
   claim result.has(start)
   claim every demands: List<Demand> {
     if has_edges(leads_to, demands) { is_closed(result, demands) }
