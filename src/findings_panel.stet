@@ -51,6 +51,10 @@ pub table mark_run(mark: Mark) -> Run {
 type PairGroup { lead: Text, pairs: List<Pair> }
 
 fn pair_groups(app: App, finding: Finding) -> List<PairGroup> {
+  claim every pair: Pair {
+    finding.has_pair(pair) == any group in result { group.pairs.has(pair) }
+  }
+
   match finding {
     :circle(steps) =>
       steps.map(step => PairGroup { lead: "{demand_text(app, step.demand)}: ", pairs: step.pairs })
@@ -73,6 +77,7 @@ pub fn details(app: App, finding: Finding) {
   // In a circle, the step that has the fewest pairs is the likeliest to be a slip.
   groups = pair_groups(app, finding).sorted_by(group => group.pairs.size)
   rows = groups.flat_map(group => group.pairs.map(pair => (group.lead[..], pair)))
+
   ui.scroll_list("pairs", rows.size, at => {
     (lead, pair) = rows[at]
     ui.styled_text([

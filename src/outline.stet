@@ -58,10 +58,24 @@ pub fn Outline.remove(edit self, row: Size) {
 // whole family, so that they don't take over its variants. If one is refused, none is added.
 pub fn Outline.add_after(edit self, row: Size, added: [Spelling], as_variants: Bool) -> Size {
   require not added.is_empty(), row < @rows.size or (@rows.is_empty() and not as_variants)
+  claim if fails { @rows == old @rows }
+  claim if succeeds {
+    result < @rows.size
+      and added.size <= result + 1
+      and @rows
+        == (old @rows)[..result + 1 - added.size]
+          + added.map(spelling => Row { spelling, is_variant: as_variants })
+          + (old @rows)[result + 1 - added.size..]
+  }
 
   start = if @rows.is_empty() { 0 } else if as_variants { row + 1 } else { @family_end(row) }
   var longer = self
   for at, spelling in added {
+    invariant longer.rows
+      == @rows[..start]
+        + added[..at].map(done => Row { spelling: done, is_variant: as_variants })
+        + @rows[start..]
+
     longer.insert(start + at, Row { spelling, is_variant: as_variants })
   }
 

@@ -146,7 +146,7 @@ spec fn show_circle(findings: [Finding], ring: [Demand]) -> Bool {
   }
 }
 
-spec fn Finding.has_pair(self, pair: Pair) -> Bool {
+pub spec fn Finding.has_pair(self, pair: Pair) -> Bool {
   match self {
     :circle(steps) => any step in steps { step.pairs.has(pair) }
     :misplaced(evidence) => evidence.pairs.has(pair)
