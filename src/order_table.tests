@@ -49,3 +49,22 @@ test "a damaged row is refused, with its line" {
 }
 
 expect decode("{heading}1,1,a\n") fails Invalid { line: 2, fault: :out_of_order }
+
+test "a table with many letters, many variants and long spellings opens as the same outline" {
+  variants = List.filled_by(300, at => "v{at}").join("/")
+  others = List.filled_by(1100, at => "x{at}").join(" ")
+  letters = outline_of("a/{variants} {"ch".repeat(500)} {others}")
+  expect decode(encode(letters)) == letters
+}
+
+// A spreadsheet's habits, such as trimming a cell or marking a formula, would change these.
+test "a spelling of any one or two ASCII characters is saved as it is" {
+  first = Char(u8(each(32..127)))
+  var letters = Outline.new()
+  for typed in ["{first}"] + List.filled_by(95, at => "{first}{Char(u8(32 + at))}") {
+    spelling = spellings.parse(typed) else panic("it's printable")
+    letters.insert(letters.rows.size, Row { spelling }) catch outline.AlreadyListed(_) { continue }
+  }
+
+  expect decode(encode(letters)) == letters
+}

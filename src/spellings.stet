@@ -24,3 +24,12 @@ expect parse("") is none and parse("a\tb") is none
 test "a spelling that's typed again is the same spelling" (typed: Text) {
   if parse(typed) is some(spelling) { expect parse(spelling) == spelling }
 }
+
+// Opening a table parses its spellings again, so one that changed would change the order.
+test "each character, with or without an accent, is the same spelling when it is typed again" {
+  accent = each("", "\u{301}", "\u{307}", "\u{345}")
+  for code in 0..0x2_0000 {
+    char = Char.of(u32(code)) else continue
+    if parse("{char}{accent}") is some(spelling) { expect parse(spelling) == spelling }
+  }
+}
