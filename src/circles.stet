@@ -89,6 +89,7 @@ proof fn circle_stays_inside(ring: [Demand], rows: Set<Size>, demands: [Demand])
     every step in ring { rows.has(step.earlier) }
   }
 
+  // Follow the ring from a step that ends inside to its last step, and then on from its first.
   if ring.find_where(step => rows.has(step.later)) is some(inside) {
     prove every at in inside..ring.size { rows.has(ring[at].later) }
     prove every at in 0..ring.size { rows.has(ring[at].earlier) }
@@ -100,6 +101,7 @@ pub proof fn one_is_unmet(ring: [Demand]) {
   require is_circle(ring)
   claim any step in ring { not step.is_met() }
 
+  // If all were met, the rows would only rise, and could never come back to the first.
   if every step in ring { step.is_met() } {
     prove every at in 0..ring.size { ring[0].earlier < ring[at].later }
   }

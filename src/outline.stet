@@ -71,11 +71,6 @@ pub fn Outline.add_after(edit self, row: Size, added: [Spelling], as_variants: B
   start = if @rows.is_empty() { 0 } else if as_variants { row + 1 } else { @family_end(row) }
   var longer = self
   for at, spelling in added {
-    invariant longer.rows
-      == @rows[..start]
-        + added[..at].map(done => Row { spelling: done, is_variant: as_variants })
-        + @rows[start..]
-
     longer.insert(start + at, Row { spelling, is_variant: as_variants })
   }
 

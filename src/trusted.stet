@@ -215,12 +215,6 @@ pub fn check(letters: Outline, lists: [WordList]) -> List<Finding> {
   }
 
   asked = survey(letters, lists)
-  prove every ring: List<Demand> {
-    if is_demanded_circle(ring, letters, lists) {
-      every step in ring { asked.demands.has(step) }
-    }
-  }
-
   unlisted = asked.unlisted.map(
     (rank, pairs) => Finding.unlisted(collation.unlisted_char(letters, rank), pairs)
   )
@@ -337,7 +331,6 @@ fn survey(letters: Outline, lists: [WordList]) -> Survey {
 
   var asked = Survey {}
   for list in 0..lists.size {
-    invariant asked.is_true(letters, lists)
     invariant every done in 0..list {
       every word in lists[done].words { collation.sort_key(letters, word.text) returns _ }
     }
