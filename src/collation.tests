@@ -51,3 +51,9 @@ test "an early variant doesn't outweigh a base letter, however much later that i
   stem = "b".repeat(each(1, 16, 200, 70_000))
   expect sorted("a/á b", "a{stem}b,á{stem}a") == "á{stem}a,a{stem}b"
 }
+
+test "an unlisted accent counts, and a symbol or an invisible character doesn't" {
+  expect sorted("a q", "q\u{301}a,qq") == "qq,q\u{301}a"
+  skipped = each("\u{ad}", "\u{200b}", "\u{a0}", "\t", "’", "+")
+  expect sorted("a q", "qq,q{skipped}a") == "q{skipped}a,qq"
+}

@@ -194,6 +194,18 @@ test "a full disk leaves the table as it was, and the workshop open" with scenar
   })
 }
 
+test "a replacement that fails isn't called saved" with scenarios {
+  scenarios.run(main, autostart: false, () => {
+    write_file("order.csv", a_b)
+    workshop = start()
+    write_file("order.csv", only_b)
+    press(workshop, "Js", "Replace the table?")
+    scenarios.main_host().edit_disk(disk => disk.free_bytes = 0)
+    press(workshop, "y", "Not saved")
+    expect read_file("order.csv") == only_b and screen(workshop).contains("unsaved changes")
+  })
+}
+
 test "whatever fails during a save, the table is whole, and it's the new one if it says so"
     with scenarios {
   scenarios.run(main, autostart: false, () => {
@@ -302,5 +314,14 @@ test "it says why it can't start" with scenarios {
     outcome = scenarios.run_command(arguments)
     expect outcome.exit_code == 1 and outcome.stderr.contains(reason)
     expect read_file("towns.txt") == "Bangor\n"
+  })
+}
+
+test "a table that can't be read isn't taken for a new one" with scenarios {
+  scenarios.run(main, autostart: false, () => {
+    write_file("order.csv", [0xff])
+    outcome = scenarios.run_command("order.csv")
+    expect outcome.exit_code == 1 and outcome.stderr.contains("order.csv")
+    expect outcome.stderr.contains("UTF-8")
   })
 }

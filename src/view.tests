@@ -212,6 +212,25 @@ test "all of a problem's pairs can be reached, however many screens they take" {
   }
 }
 
+test "a long circle is shown with every one of its steps" {
+  letters = "a b c d e f g h i j k l m n o p q r s t u v w x y z"
+  var app = with_trusted(letters, "{letters} a")
+  shown = scroll_through(edit app, "\t\r", 26)
+  expect shown.contains("circle: z < a < b") and shown.contains("x < y < z")
+  words = "{letters} a".words().list()
+  for next in 1..words.size {
+    (first, second) = (words[next - 1], words[next])
+    expect shown.contains("{first} < {second}: {first} before {second}  atlas:{next}")
+  }
+}
+
+test "the panel shows all of a circle's steps if there's room" {
+  var app = with_trusted("a b c d e f", "a b c d e f a")
+  screen = press(edit app, "")
+  expect screen.contains("circle: f < a < b < c < d < e < f")
+  for at in 1..=6 { expect screen.contains("atlas:{at}") }
+}
+
 test "every problem can be reached, however many screens they take" {
   var app = App.new(outline_of("a"), Lists {
     trusted: List.filled_by(many, at => word_list.parse("list{at}", "Aa\nA")),

@@ -19,3 +19,6 @@ pub fn parse(name: Str, contents: Str) -> WordList {
 
 expect parse("towns", "\u{feff}# Towns\r\n Y Bala \r\n\r\nRhyl").words
   == [Word { text: "Y Bala", line: 2 }, Word { text: "Rhyl", line: 4 }]
+
+expect parse("roads", "Pier #2\nPier #2").words.map(word => copy word.text)
+  == ["Pier #2", "Pier #2"]
