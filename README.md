@@ -52,13 +52,34 @@ It's CSV, with a row for each spelling. `variant` is 0 for a letter itself.
 To sort by it, put each word in lower case and in Unicode's form NFC, and split it from the left, always taking the longest spelling. Compare the words' positions, and only if those all match, their variants. NOTES.md says what happens to characters that aren't listed.
 
 ## What's proved
-- Splitting covers the whole word, and takes the longest listed spelling at each step. Ignoring capitals beforehand, and dropping punctuation afterward, are only tested.
-- Two split words are compared by their base letters in dictionary order, and by their variants only if the base letters match throughout.
-- The outline never lists a spelling twice, and every variant has a letter. Moving, nesting and unnesting lose no spelling, and deleting removes only the one that was chosen. Where a row lands is only tested.
-- Sorting keeps every word of the index exactly once.
-- If the check finds no problem, no word of a trusted list sorts ahead of the word before it.
+The proofs are about calls that return, so they don't rule out a panic. They rely on the claims of Stet's own libraries, such as its sort and its graph search.
 
-It's checked at run time that each circle's steps join up. The rest is only tested:
-- The index's order, the pairs that are blamed and whether there's a circle are compared with a model that tries every order of a small alphabet.
-- A saved table opens as the same order. Saving is tested with crashes, disk faults and two editors at once.
-- The screen and its keys are tested with examples and with random keys. With 100,000 names in the index and as many in a trusted list, a move takes about a third of a second.
+**Splitting and sorting**
+- Splitting covers the whole word, and takes the longest listed spelling at each step, or else one character.
+- A word is compared by all of its pieces, however many it has, apart from unlisted characters that are skipped. Which characters those are, and ignoring capitals beforehand, are only tested.
+- Two words are compared by their base letters in dictionary order, and by their variants only if the base letters match throughout.
+- The index has each word of the sample once, in that order, and words that tie are in their file's order.
+
+**The outline**
+- It never lists a spelling twice, and every variant has a letter.
+- Moving, nesting and unnesting lose no spelling, and deleting removes only the one that was chosen. Adding puts in all the new spellings or none, and leaves the other rows as they were. Where a row lands, and undo and redo, are only tested.
+
+**The trusted lists**
+- If the check finds no problem, no word of a list sorts ahead of any word before it.
+- Each pair of neighbors that disagrees with the outline is in some problem. A pair that's blamed on a misplacement or on a word's own beginning really disagrees. That a letter is only called unlisted when it decides the pair is only tested.
+- If the lists demand a circle of listed letters, of any length, then a circle is among the problems, and none of its steps is called a plain misplacement.
+- Each step of a circle has at least one pair from the lists, and its pairs really make that demand. That the steps join up is checked at run time. That the circle is the shortest is only tested.
+- After any change, undo or `r`, the index and the problems are those of the current outline and lists.
+
+These proofs begin with the words as they were read, and end before the screen. Passing on each file that the command line names, finding its words, and drawing the results are only tested.
+
+**Saving**
+- Files are written only by saving the table and by replacing it, and it's only replaced on the key `y`.
+- A save goes ahead only if it finds no file, or a valid table with either the order that it's saving or the one that it was told was last seen. Remembering that order is only tested.
+
+Saves by two workshops take turns. If another program writes the table in the instant between a save's last look and its end, that change can still be lost.
+
+## What's only tested
+- The index's order, the pairs that are blamed and the circles are also compared with a model that tries every order of a small alphabet, and the circles with a second one on a to z. Editing, undo and redo are compared with a third.
+- A saved table opens as the same order. Saving is tested with crashes, disk faults, two editors at once, and files that someone else has created, changed or damaged.
+- The screen and its keys are tested with examples and with random keys, and by scrolling through long lists of words, problems and pairs. With 100,000 names in the index and as many in a trusted list, a move takes about a third of a second.
