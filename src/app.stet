@@ -99,7 +99,11 @@ pub fn App.replace_lists(edit self, take lists: Lists) {
 
   sorted = index.sort(@outline, lists.sample.words)
   @set_inputs(@outline, Frozen.of(lists), sorted)
-  @notice = :done("The word lists were read again.")
+  @notice = if @lists.sample.is_piped or @lists.trusted.any(list => list.is_piped) {
+    :warning("The files were read again, but a list from a pipe stays as it was.")
+  } else {
+    :done("The word lists were read again.")
+  }
 }
 
 // Every change to the outline or the lists goes through here, so that the results follow it.

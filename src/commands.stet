@@ -30,7 +30,10 @@ fn not_saved(edit app: App, reason: io.Error) {
 }
 
 pub fn reload_lists(edit app: App, paths: Paths) {
-  lists = paths.read_lists() catch e { return app.warn("The lists are unchanged: {e.unquoted()}") }
+  lists = paths.read_lists_again(app.lists) catch e {
+    return app.warn("The lists are unchanged: {e.unquoted()}")
+  }
+
   app.replace_lists(lists)
 }
 

@@ -19,7 +19,26 @@ pub fn Paths.read_lists(self) -> Lists {
   }
 }
 
-fn read_list(path: Path) -> WordList { word_list.parse(path.display(), io.read_text(path)) }
+// `before` is what was last read from these paths.
+pub fn Paths.read_lists_again(self, before: Lists) -> Lists {
+  require before.trusted.size == @trusted.size
+  claim if succeeds { result.trusted.size == @trusted.size }
+
+  Lists {
+    sample: if @index is some(path) { read_again(path, before.sample) } else { WordList {} },
+    trusted: List.filled_by(@trusted.size, at => read_again(@trusted[at], before.trusted[at])),
+  }
+}
+
+fn read_list(path: Path) -> WordList {
+  is_piped = io.stat(path) is some(stat) and stat.kind is not :file
+  WordList { ..word_list.parse(path.display(), io.read_text(path)), is_piped }
+}
+
+// A pipe that has been read would look empty, or would wait for another writer.
+fn read_again(path: Path, before: WordList) -> WordList {
+  if before.is_piped { before } else { read_list(path) }
+}
 
 // Returns none if there's no table yet.
 pub fn Paths.read_table(self) -> Outline? {

@@ -4,7 +4,8 @@ import unicode
 // `line` counts from 1, so that the editor can find the word in its file.
 pub data Word { text: Text, line: Size }
 
-pub data WordList { name: Text = "", words: List<Word> = [] }
+// `is_piped` means that it came from a pipe or a device, which gives its words only once.
+pub data WordList { name: Text = "", words: List<Word> = [], is_piped: Bool = false }
 
 // Blank lines and lines that begin with # are skipped.
 pub fn parse(name: Str, contents: Str) -> WordList {

@@ -61,7 +61,8 @@ for source in from_file, from_link, from_pipe, from_named_pipe:
         workshop.press("", "2 problems")
         for path, words in edits:
             write(path, words)
-        workshop.press("r", "read again")
+        is_piped = source in (from_pipe, from_named_pipe)
+        workshop.press("r", "from a pipe stays as it was" if is_piped else "lists were read again")
         for text in expected:
             workshop.press(REPAINT, text)
         workshop.quit()
