@@ -24,6 +24,7 @@
 - A table that was edited by hand is refused if its numbers don't follow the order of its rows.
 - A save asks first if someone else has created the table, changed its order or made it invalid. Only `y` replaces it, and after Escape the next save asks again.
 - `q` and Ctrl-C ask about unsaved changes. If the program is stopped by a signal, it prints the unsaved table and leaves the file alone.
+- A list's lines may end with LF, CR LF or CR. Unicode's other line breaks part two words too, but don't count in line numbers.
 - `r` keeps a list that came from a pipe as it was, and says so. If any other list can't be read, none changes.
 - Neighboring words in a trusted list are compared. A pair that an unlisted letter decides is reported as unchecked, and isn't part of any circle until that letter is listed.
 - A circle is for the letters as they're now split and nested, so adding a letter group or changing the nesting may break it. Each unmet demand that's on a circle is shown in one, which is the shortest through its first step.

@@ -10,12 +10,21 @@ pub data WordList { name: Text = "", words: List<Word> = [], is_piped: Bool = fa
 // Blank lines and lines that begin with # are skipped.
 pub fn parse(name: Str, contents: Str) -> WordList {
   var words = List<Word>()
-  for at, line in contents.trim_prefix("\u{feff}").lines() {
-    text = unicode.trim(line)
-    if not text.is_empty() and not text.starts_with("#") { words.push(Word { text, line: at + 1 }) }
+  for at, line in contents.replace("\r\n", "\n").replace("\r", "\n").lines() {
+    // Any line may begin with a byte-order mark, since the file may be several that were joined.
+    for part in unicode.split_where(line.trim_prefix("\u{feff}"), char => is_soft_break(char)) {
+      text = unicode.trim(part)
+      if text.is_empty() or text.starts_with("#") { continue }
+      words.push(Word { text, line: at + 1 })
+    }
   }
 
   WordList { name, words }
+}
+
+// Whether this ends a line on the page, though a text editor's line numbers don't count it.
+fn is_soft_break(char: Char) -> Bool {
+  char is '\x0b' | '\x0c' | '\u{85}' | '\u{2028}' | '\u{2029}'
 }
 
 expect parse("towns", "\u{feff}# Towns\r\n Y Bala \r\n\r\nRhyl").words
