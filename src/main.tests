@@ -129,6 +129,20 @@ test "Escape and Ctrl-C keep their table and my work, and the next save asks aga
   })
 }
 
+test "an order that someone else has replaced isn't called saved, and q asks about it"
+    with scenarios {
+  scenarios.run(main, autostart: false, () => {
+    write_file("order.csv", a_b)
+    workshop = start()
+    press(workshop, "Js", "Saved")
+    write_file("order.csv", only_b)
+    press(workshop, "s", "Replace the table?")
+    press(workshop, "\x1b", "all keys")
+    expect screen(workshop).contains("unsaved changes")
+    press(workshop, "q", "Save before quitting?")
+  })
+}
+
 test "no key but y replaces their table" with scenarios {
   scenarios.run(main, autostart: false, () => {
     write_file("order.csv", a_b)
