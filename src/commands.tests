@@ -1,0 +1,71 @@
+import system { FakeDisk }
+import ./notation { outline_of }
+import ./order_table
+import ./outline { Outline }
+
+with Fs, Disk, FileInfo, FileControl = FakeDisk.new()
+
+// How many of the disk's changes work before one fails. A save makes fewer than the most.
+type Luck = Int where 0 <= it <= 9
+
+type Step =
+  | move
+  | undo
+  | redo
+  | save(Luck)
+  | save_and_replace(Luck)
+  | someone_saves
+  | someone_damages
+  | someone_deletes
+
+type Steps = List<Step> where it.size <= 12
+
+fn is_in_table(letters: Outline) -> Bool {
+  bytes = Fs.files.get("order.csv") else return false
+  bytes == order_table.encode(letters).bytes
+}
+
+test "an order is only called saved if it's in the table, as far as the workshop could know" (
+  steps: Steps,
+) {
+  paths = Paths { table: "order.csv" }
+  first = outline_of("a b c")
+  Fs.files["order.csv"] = order_table.encode(first).into_bytes()
+  var app = App.new(first), has_looked = true
+  for step in steps {
+    match step {
+      :move => app.move(:down)
+      :undo => app.undo()
+      :redo => app.redo()
+      :save(luck) | :save_and_replace(luck) => {
+        Fs.failing_changes = [luck]
+        _ = save(edit app, paths)
+        if step is :save_and_replace(_) and app.dialog is :confirm_overwrite {
+          overwrite(edit app, paths)
+        }
+
+        if app.notice is :done(_) { expect not app.has_unsaved_changes() }
+        app.open(:closed)
+        has_looked = true
+      }
+      :someone_saves => Fs.files["order.csv"] = order_table.encode(outline_of("x")).into_bytes()
+      :someone_damages => Fs.files["order.csv"] = [0xff]
+      :someone_deletes => _ = Fs.files.swap_remove("order.csv")
+    }
+
+    if step is :someone_saves | :someone_damages | :someone_deletes { has_looked = false }
+    if has_looked and not app.has_unsaved_changes() { expect is_in_table(app.outline) }
+  }
+}
+
+// A save can fail at its last step, when the new table is already in place.
+test "undoing after a save that failed doesn't call the old order saved if it's gone" {
+  first = outline_of("a b c")
+  Fs.files["order.csv"] = order_table.encode(first).into_bytes()
+  var app = App.new(first)
+  app.move(:down)
+  Fs.failing_changes = [each(0..=9)]
+  _ = save(edit app, Paths { table: "order.csv" })
+  app.undo()
+  expect app.has_unsaved_changes() or is_in_table(first)
+}
