@@ -23,6 +23,7 @@
 - A skipped character still parts a letter group, so `n-g` isn't `ng`.
 - A table that was edited by hand is refused if its numbers don't follow the order of its rows.
 - A save asks first if someone else has created the table, changed its order or made it invalid. Only `y` replaces it, and after Escape the next save asks again.
+- After a save that was refused or failed, the order counts as unsaved until one succeeds, even if the changes are undone.
 - `q` and Ctrl-C ask about unsaved changes. If the program is stopped by a signal, it prints the unsaved table and leaves the file alone.
 - A list's lines may end with LF, CR LF or CR. Unicode's other line breaks part two words too, but don't count in line numbers.
 - `r` keeps a list that came from a pipe as it was, and says so. If any other list can't be read, none changes.

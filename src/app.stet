@@ -28,6 +28,8 @@ pub type App {
   pub readonly outline: Outline,
   // What the table held when it was last read or saved. It's none for a new table.
   pub readonly saved: Outline?,
+  // The last save was refused or failed, so the table may no longer hold `saved`.
+  is_table_in_doubt: Bool = false,
   pub readonly selected: Size = 0,
   pub readonly lists: Frozen<Lists>,
   pub readonly index: Frozen<List<index.Entry>>,
@@ -177,10 +179,15 @@ pub fn App.warn(edit self, take message: Text) { @notice = :warning(message) }
 
 pub fn App.clear_notice(edit self) { @notice = :blank }
 
-pub fn App.has_unsaved_changes(self) -> Bool { @outline != (@saved else Outline.a_to_z()) }
+pub fn App.has_unsaved_changes(self) -> Bool {
+  @is_table_in_doubt or @outline != (@saved else Outline.a_to_z())
+}
+
+pub fn App.mark_not_saved(edit self) { @is_table_in_doubt = true }
 
 pub fn App.mark_saved(edit self) {
   @saved = @outline
+  @is_table_in_doubt = false
   @open(:closed)
   left = @findings.size.with_noun("problem", "problems")
   @notice = :done(if @findings.is_empty() { "Saved." } else { "Saved, with {left} left." })

@@ -7,6 +7,7 @@ import ./files { ChangedElsewhere, Paths }
 // Returns whether the table was saved. If it wasn't, the editor is told or asked.
 pub fn save(edit app: App, paths: Paths) -> Bool {
   paths.save_table(app.outline, app.saved) catch e {
+    app.mark_not_saved()
     match e {
       ChangedElsewhere(_) => app.open(:confirm_overwrite)
       io.Error(reason) => not_saved(edit app, reason)
