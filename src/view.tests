@@ -98,6 +98,12 @@ test "the index shows how each word is split, and what isn't listed" {
   expect has_line(press(edit app, ""), ["Llan-bâl", "ll·a·n·b·â?·l"])
 }
 
+test "a long name is shown to its end, where an unlisted letter is pointed out" {
+  var app = App.new(none, Lists { sample: word_list.parse("sample", "Saint-Germain-de-Longué") })
+  screen = press(edit app, "")
+  expect screen.contains("é?") and screen.count("é") == 2
+}
+
 test "the index is sorted again after a move, and says how far each word went" {
   var app = with_sample("a b c", "Cab\nBab\nAbba\nBaa")
   screen = press(edit app, "J")
