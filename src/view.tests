@@ -1,4 +1,5 @@
 // A Session runs the view with no terminal.
+import random
 import system { FakeDisk }
 import ./app { Lists }
 import ./notation { notation_of, outline_of }
@@ -102,6 +103,31 @@ test "a long name is shown to its end, where an unlisted letter is pointed out" 
   var app = App.new(none, Lists { sample: word_list.parse("sample", "Saint-Germain-de-Longué") })
   screen = press(edit app, "")
   expect screen.contains("é?") and screen.count("é") == 2
+}
+
+type NameSize = Int where 1 <= it <= 90
+type Columns = Int where 60 <= it <= 160
+
+// These characters are drawn nowhere else, so each should be seen once in the name and once in its
+// split.
+test "every letter of a name is shown, and each unlisted one is pointed out" (
+  size: NameSize,
+  columns: Columns,
+  seed: u32,
+) {
+  var rng = random.new(seed)
+  parts = List.filled_by(size, _ => rng.choice(["ŵ", "ŵ", "ñ", "ŵ-", "ŵ "]) else panic("empty"))
+  name = parts.join("")
+  var app = with_sample("a", name), session = ui.Session.new((columns, 24))
+  screen = session
+    .render((edit provider) => with ui.View = edit provider {
+      show(edit app, Paths { table: "order.csv" })
+    })
+    .text()
+
+  expect screen.count("ŵ") == 2 * name.count("ŵ") and screen.count("ñ") == 2 * name.count("ñ")
+  (above_the_keys, _) = screen.cut_text("shift+k")
+  expect above_the_keys.count("?") == size
 }
 
 test "the index is sorted again after a move, and says how far each word went" {
