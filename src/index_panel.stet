@@ -43,8 +43,8 @@ fn entry_row(app: App, entry: Entry) {
       ui.label(fall, style: Style { color: :magenta }, width: :fixed(rise_width(app)))
     }
 
-    ui.label(word, width: :weighted(2))
-    ui.styled_text(split_runs(app, word), wraps: false, width: :weighted(3))
+    ui.text(word, width: :weighted(2))
+    ui.styled_text(split_runs(app, word), width: :weighted(3))
   })
 }
 
