@@ -189,6 +189,21 @@ test "a pair that can't be met or can't be checked is a problem too" {
   expect screen.contains("before its own beginning") and screen.contains("ö isn't listed")
 }
 
+test "an accent that stands alone can be seen, both before and after it's listed" {
+  // Yoruba's ẹ́ has no character of its own.
+  words = word_list.parse("atlas", "Ẹ\u{301}ko\nẸba")
+  var app = App.new(outline_of("a b ẹ k o"), Lists { sample: words, trusted: [words] })
+  screen = press(edit app, "")
+  expect screen.contains("◌\u{301} isn't listed") and screen.contains("ẹ·◌\u{301}?·k·o")
+  expect press(edit app, "a\u{301}\r").contains("2 ◌\u{301}")
+}
+
+test "a no-break space that's listed can be seen, and told from a space" {
+  var app = App.new(outline_of("a"))
+  screen = press(edit app, "a \ra\u{a0}\r")
+  expect screen.contains("2 ␣") and screen.contains("3 [U+00A0]")
+}
+
 test "with no pairs to check, it doesn't say that they agree" {
   var app = with_trusted("a b", each("", "Ab"))
   expect press(edit app, "").contains("Nothing to check")
