@@ -20,6 +20,7 @@
 - Nesting a letter nests its variants too. Deleting a letter makes its first variant the letter.
 - If one of several spellings that are added together is refused, none is added.
 - Variants break a tie at the first place, from the left, where they differ. Words that still tie stay in their file's order.
+- A space is shown as `␣`, an accent by itself on `◌`, and any other invisible character by its code, as in `[U+00A0]`.
 - A skipped character still parts a letter group, so `n-g` isn't `ng`.
 - A table that was edited by hand is refused if its numbers don't follow the order of its rows.
 - A save asks first if someone else has created the table, changed its order or made it invalid. Only `y` replaces it, and after Escape the next save asks again.

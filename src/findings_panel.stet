@@ -133,8 +133,7 @@ fn headline(app: App, finding: Finding) -> Text {
     }
     :misplaced(evidence) => "{spelling_at(app, evidence.demand.earlier)} must come before {spelling_at(app, evidence.demand.later)}"
     :prefix(_) => "A word is listed before its own beginning"
-    :unlisted(char, pairs) =>
-      "{char} isn't listed, so {pairs.size.with_noun("pair", "pairs")} can't be checked"
+    :unlisted(char, pairs) => "{spellings.label("{char}")} isn't listed, so {pairs.size.with_noun("pair", "pairs")} can't be checked"
   }
 }
 

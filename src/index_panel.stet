@@ -64,7 +64,10 @@ fn split_runs(app: App, word: Str) -> List<Run> {
         },
       }
       :unlisted(char) if collation.is_skipped(char) => continue
-      :unlisted(char) => Run { text: "{char}?", style: Style { color: :yellow, bold: true } }
+      :unlisted(char) => Run {
+        text: "{spellings.label("{char}")}?",
+        style: Style { color: :yellow, bold: true },
+      }
     }
 
     if not runs.is_empty() { runs.push(Run { text: "·", style: Style { dim: true } }) }

@@ -14,8 +14,19 @@ pub fn parse(typed: Str) -> Spelling? {
   Spelling.of(fold(typed))
 }
 
-// Makes a space visible.
-pub fn label(spelling: Str) -> Text { spelling.replace(" ", "␣") }
+// How a spelling is shown, so that all of it can be seen. An accent that has no letter to sit on
+// gets a dotted circle.
+pub fn label(spelling: Str) -> Text {
+  shown = spelling.chars.map(char => char_label(char)).join("")
+  stands_alone = unicode.display_width(shown) > 0 and unicode.first_graphemes(" {shown}", 1) == " "
+  if stands_alone { shown } else { "◌{shown}" }
+}
+
+fn char_label(char: Char) -> Text {
+  if char == ' ' { return "␣" }
+  is_invisible = char.is_space() or char.is_unsafe_to_print() or unicode.is_default_ignorable(char)
+  if is_invisible { "[U+{Int(char).hex(4).upper_ascii()}]" } else { "{char}" }
+}
 
 expect parse("Ch") == "ch"
 expect parse("A\u{301}") == "á"
