@@ -2,9 +2,12 @@
 
 ## Open questions about the spec
 - **What is a "letter group"?** It's taken to be a letter of several keystrokes, such as `ch`. The outline has no headings that gather letters.
-- **Do capitals count?** They're ignored, since place names begin with one. So a spelling in which `Q` and `q` are different letters can't be described, and `I` always goes with `i`, even in Turkish.
-- **What about characters that aren't listed?** A letter, digit or accent sorts after all the listed letters, and is pointed out. Spaces, punctuation and symbols are skipped, unless they're listed.
+- **Do capitals count?** They're ignored, since place names begin with one. So a spelling in which `Q` and `q` are different letters can't be described, and `I` always goes with `i`, even in Turkish, where Isparta can't be sorted under `ı`. The alternative is to let a capital be listed as a spelling of its own.
+- **What about characters that aren't listed?** A letter, digit or accent sorts after all the listed letters, and is pointed out. Spaces, punctuation and symbols are skipped, unless they're listed. That's silent, so listing `'` or the space does nothing for a name that's typed with `’` or a no-break space.
 - **May an order be saved while the trusted lists disagree with it?** Yes, since a list can be the one that's wrong.
+- **Should words be compared across one with an unlisted letter?** They aren't. With `ö` unlisted, the lists `a ö b` and `b a` give "ö isn't listed" and "b must come before a", and their circle only appears once `ö` is listed. The alternative is to compare `a` with `b` too, and show pairs that aren't neighbors.
+- **Should unsaved work survive a closed window or a dropped connection?** It doesn't, since it's printed to a terminal that has gone. The alternative is a recovery file beside the table, which means letting the program write a second file.
+- **Do other programs write the table while a workshop is open?** A change of theirs in the last instant of a save is lost, since they don't take turns with it. The alternative is to keep each table that's replaced as a backup, which also needs a second file.
 
 ## Rules that must always hold
 1. A word is always split by taking the longest listed letter first, from the left.

@@ -62,12 +62,12 @@ The proofs are about calls that return, so they don't rule out a panic. They rel
 
 **The outline**
 - It never lists a spelling twice, and every variant has a letter.
-- Moving, nesting and unnesting lose no spelling, and deleting removes only the one that was chosen. Adding puts in all the new spellings or none, and leaves the other rows as they were. Where a row lands, and undo and redo, are only tested.
+- Moving, nesting and unnesting lose no spelling, and deleting removes only the one that was chosen. Adding puts in all the new spellings or none, and leaves the other rows as they were. Where a row lands, that a new spelling is accepted, and undo and redo, are only tested.
 
 **The trusted lists**
 - If the check finds no problem, no word of a list sorts ahead of any word before it.
 - Each pair of neighbors that disagrees with the outline is in some problem. A pair that's blamed on a misplacement or on a word's own beginning really disagrees. That a letter is only called unlisted when it decides the pair is only tested.
-- If the lists demand a circle of listed letters, of any length, then a circle is among the problems, and none of its steps is called a plain misplacement.
+- If pairs of neighbors demand a circle of listed letters, of any length, then a circle is among the problems, and none of its steps is called a plain misplacement. Words aren't compared across a pair that an unlisted letter decides, so a circle or a misplacement may stay hidden until that letter is listed.
 - Each step of a circle has at least one pair from the lists, and its pairs really make that demand. That the steps join up is checked at run time. That the circle is the shortest is only tested.
 - After any change, undo or `r`, the index and the problems are those of the current outline and lists.
 
@@ -75,11 +75,12 @@ These proofs begin with the words as they were read, and end before the screen. 
 
 **Saving**
 - Files are written only by saving the table and by replacing it, and it's only replaced on the key `y`.
-- A save goes ahead only if it finds no file, or a valid table with either the order that it's saving or the one that it was told was last seen. Remembering that order is only tested.
+- A save goes ahead only if it finds no file, or a valid table with either the order that it's saving or the one that it was told was last seen. Remembering that order, what a save writes, and when the order is called saved, are only tested.
 
 Saves by two workshops take turns. If another program writes the table in the instant between a save's last look and its end, that change can still be lost.
 
 ## What's only tested
 - The index's order, the pairs that are blamed and the circles are also compared with a model that tries every order of a small alphabet, and the circles with a second one on a to z. Editing, undo and redo are compared with a third.
 - A saved table opens as the same order. Saving is tested with crashes, disk faults, two editors at once, and files that someone else has created, changed or damaged.
+- Reading the lists is tested with every kind of line break, and `r` with files, links and pipes.
 - The screen and its keys are tested with examples and with random keys, and by scrolling through long lists of words, problems and pairs. With 100,000 names in the index and as many in a trusted list, a move takes about a third of a second.
