@@ -21,6 +21,10 @@ test "a table that a spreadsheet has saved opens too" {
   expect notation_of(decode("\u{feff}position,variant,spelling\r\n1,0,\"A\"\r\n1,1,Á\r\n")) == "a/á"
 }
 
+test "an I in a table is i, even beside ı" {
+  expect notation_of(decode("{heading}1,0,ı\n2,0,I\n")) == "ı i"
+}
+
 test "a file without the heading isn't a table" {
   expect decode(each("", "Bangor\nConwy\n", "1,0,a\n")) fails Invalid { line: 1, fault: :no_header }
 }

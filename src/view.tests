@@ -204,6 +204,39 @@ test "a no-break space that's listed can be seen, and told from a space" {
   expect screen.contains("2 ␣") and screen.contains("3 [U+00A0]")
 }
 
+// The names have commas between them. They're the trusted list, and the sample has them reversed.
+fn with_names(notation: Str, names: Str) -> App {
+  atlas = word_list.parse("atlas", names.replace(",", "\n"))
+  sample = WordList { words: atlas.words.reversed() }
+  App.new(outline_of(notation), Lists { sample, trusted: [atlas] })
+}
+
+fn index_names(app: App) -> Text {
+  app.index.map(entry => app.lists.sample.words[entry.word].text[..]).join(",")
+}
+
+const turkish = "a b c ç d e f g ğ h ı i j k l m n o ö p r s ş t u ü v y z"
+
+test "in Turkish, I sorts under ı and İ under i" {
+  dotted = each("İ", "I\u{307}")
+  names = "Hatay,Iğdır,Ilgaz,Isparta,{dotted}dil,{dotted}negöl,{dotted}stanbul,Kars"
+  var app = with_names(turkish, names)
+  screen = press(edit app, "")
+  expect index_names(app) == names and screen.contains("agrees with 7 pairs")
+  expect has_line(screen, ["Isparta", "ı·s·p·a·r·t·a"])
+  expect has_line(screen, ["{dotted}dil", "i·d·i·l"])
+}
+
+test "I is ı only while ı is a letter, and not a variant" {
+  var app = with_sample("e i/ı j l s ij", "IJssel")
+  expect press(edit app, "").contains(" ij·s·s·e·l")
+  expect press(edit app, "{down}{down}{left}").contains(" ı·j·s·s·e·l")
+  expect press(edit app, "u").contains(" ij·s·s·e·l")
+  expect press(edit app, "U").contains(" ı·j·s·s·e·l")
+}
+
+test "an I that's added as a spelling is i, even beside ı" { expect arranged("ı", "aI\r") == "ı i" }
+
 test "with no pairs to check, it doesn't say that they agree" {
   var app = with_trusted("a b", each("", "Ab"))
   expect press(edit app, "").contains("Nothing to check")
