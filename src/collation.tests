@@ -57,3 +57,22 @@ test "an unlisted accent counts, and a symbol or an invisible character doesn't"
   skipped = each("\u{ad}", "\u{200b}", "\u{a0}", "\t", "’", "+")
   expect sorted("a q", "qq,q{skipped}a") == "q{skipped}a,qq"
 }
+
+test "the letter ı changes how I is read, and no other character, whole or in parts" {
+  (with_dotless, without) = (outline_of("i ı"), outline_of("i/ı"))
+  var changed = ""
+  for code in 0..0x2_0000 {
+    char = Char.of(u32(code)) else continue
+    is_changed = ["{char}", unicode.nfd("{char}")].any(word => {
+      sort_key(with_dotless, word).forms != sort_key(without, word).forms
+    })
+
+    if is_changed { changed.push_char(char) }
+  }
+
+  expect changed == "I"
+}
+
+test "an I is ı under an accent that Unicode doesn't join to it" {
+  expect sorted("h ı i", "i,I\u{331},h") == "h,I\u{331},i"
+}

@@ -1,0 +1,139 @@
+// Compares how names are read with a slow model that's written from README.md's rules. Names and
+// outlines are drawn from the characters whose reading depends on what's listed.
+import random
+import extra/term_ui as ui
+import ./app { App, Lists }
+import ./index_panel
+import ./outline { Move, Outline, Row }
+import ./trusted { Pair }
+import ./word_list { Word, WordList }
+
+// Each way of typing a character, and its small letter where ı isn't a letter.
+const keystrokes: List<(Text, Text)> = [
+  ("I", "i"),
+  ("i", "i"),
+  ("ı", "ı"),
+  ("İ", "i"),
+  ("I\u{307}", "i"),
+  ("Î", "î"),
+  ("I\u{302}", "î"),
+  ("o", "o"),
+  ("O", "o"),
+]
+
+const listable: List<Text> = ["ı", "i", "î", "o", "ıo", "io", "oı"]
+
+// Positions in `keystrokes`.
+type Name = List<Int>
+
+// A piece of a name that counts in its order.
+type Letter { shown: Text, base: Int, form: Int }
+
+fn typed(name: Name) -> Text { name.map(at => copy keystrokes[at].0).join("") }
+
+fn in_small_letters(rows: [Row], name: Name) -> List<Char> {
+  has_dotless = rows.has(Row { spelling: "ı", is_variant: false })
+  name.flat_map(at => {
+    (pressed, small) = keystrokes[at]
+    if pressed == "I" and has_dotless { "ı".char_list() } else { small.char_list() }
+  })
+}
+
+fn split_name(rows: [Row], rest: [Char]) -> List<Letter> {
+  first = rest.first() else return []
+  for size in reverse 1..=rest.size {
+    form = rows.find_where(row => row.spelling.char_list() == rest[..size]) else continue
+    base = rows[..form + 1].find_last_where(row => not row.is_variant) else panic("no letter")
+    return [Letter { shown: rows[form].spelling, base, form }] + split_name(rows, rest[size..])
+  }
+
+  last = 1000 + Int(first)
+  [Letter { shown: "{first}?", base: last, form: last }] + split_name(rows, rest[1..])
+}
+
+fn key(letters: [Letter]) -> (List<Int>, List<Int>) {
+  (letters.map(letter => letter.base), letters.map(letter => letter.form))
+}
+
+fn check_index(app: App, names: [Name], splits: [List<Letter>]) {
+  order = List.filled_by(names.size, at => at).sorted_by(at => key(splits[at]))
+  expect app.index.map(entry => Int(entry.word)) == order
+
+  var session = ui.Session.new((60, names.size + 2))
+  screen =
+    session.render((edit provider) => with ui.View = edit provider { index_panel.show(app) }).text()
+  for place, at in order {
+    line = screen.lines()[place + 1]
+    split = splits[at].map(letter => copy letter.shown).join("·")
+    expect line.contains(" {typed(names[at])} ") and line.contains(" {split} ")
+  }
+}
+
+fn check_findings(app: App, splits: [List<Letter>]) {
+  var blamed = List<Pair>(), unchecked = List<Pair>()
+  for finding in app.findings {
+    match finding {
+      :circle(steps) => for step in steps {
+        if not step.demand.is_met() { blamed.extend(step.pairs) }
+      }
+      :misplaced(evidence) => blamed.extend(evidence.pairs)
+      :prefix(pair) => blamed.push(pair)
+      :unlisted(char, pairs) => for pair in pairs {
+        expect (splits[pair.at] + splits[pair.at + 1]).any(letter => letter.shown == "{char}?")
+        unchecked.push(pair)
+      }
+    }
+  }
+
+  for next in 1..splits.size {
+    pair = Pair { list: 0, at: next - 1 }
+    expect unchecked.has(pair) or blamed.has(pair) == (key(splits[next]) < key(splits[next - 1]))
+  }
+}
+
+type Edit = move(Move) | add(Bool) | remove | undo | redo
+type Edits = List<Edit> where it.size <= 12
+
+fn make(edit app: App, change: Edit, edit rng: random.Rng) {
+  if not app.outline.rows.is_empty() { app.select(rng.below(app.outline.rows.size)) }
+  match change {
+    :move(how) => app.move(how)
+    :add(as_variants) => {
+      app.typed = listable[rng.below(listable.size)]
+      app.add_typed(as_variants)
+    }
+    :remove => app.remove()
+    :undo => app.undo()
+    :redo => app.redo()
+  }
+}
+
+fn draw_outline(edit rng: random.Rng) -> Outline {
+  var shuffled = copy listable, letters = Outline.new()
+  rng.shuffle(edit shuffled)
+  for at, spelling in shuffled[..rng.below(shuffled.size + 1)] {
+    letters.insert(at, Row { spelling, is_variant: at > 0 and rng.below(3) == 0 })
+  }
+
+  letters
+}
+
+test "however names are typed, they're read as the outline of the moment says" (
+  seed: u32,
+  changes: Edits,
+) {
+  var rng = random.new(seed)
+  names = List.filled_by(20, _ => {
+    List.filled_by(1 + rng.below(5), _ => Int(rng.below(keystrokes.size)))
+  })
+
+  words = WordList { words: names.map(name => Word { text: typed(name), line: 1 }) }
+  var app = App.new(draw_outline(edit rng), Lists { sample: words, trusted: [words] })
+  for made in 0..=changes.size {
+    if made > 0 { make(edit app, changes[made - 1], edit rng) }
+    splits =
+      names.map(name => split_name(app.outline.rows, in_small_letters(app.outline.rows, name)))
+    check_index(app, names, splits)
+    check_findings(app, splits)
+  }
+}
