@@ -2,7 +2,7 @@
 
 ## Open questions about the spec
 - **What is a "letter group"?** It's taken to be a letter of several keystrokes, such as `ch`. The outline has no headings that gather letters.
-- **Do capitals count?** They're ignored, since place names begin with one. So a spelling in which `Q` and `q` are different letters can't be described, and `I` always goes with `i`, even in Turkish, where Isparta can't be sorted under `ı`. The alternative is to let a capital be listed as a spelling of its own.
+- **Do capitals count?** They're ignored, since place names begin with one. So a spelling in which `Q` and `q` are different letters can't be described. The alternative is to let a capital be listed as a spelling of its own.
 - **What about characters that aren't listed?** A letter, digit or accent sorts after all the listed letters, and is pointed out. Spaces, punctuation and symbols are skipped, unless they're listed. That's silent, so listing `'` or the space does nothing for a name that's typed with `’` or a no-break space.
 - **May an order be saved while the trusted lists disagree with it?** Yes, since a list can be the one that's wrong.
 - **Should words be compared across one with an unlisted letter?** They aren't. With `ö` unlisted, the lists `a ö b` and `b a` give "ö isn't listed" and "b must come before a", and their circle only appears once `ö` is listed. The alternative is to compare `a` with `b` too, and show pairs that aren't neighbors.
@@ -22,6 +22,7 @@
 - A letter moves past whole families, and takes its variants along. A variant moves a row at a time, and may pass into the next family.
 - Nesting a letter nests its variants too. Deleting a letter makes its first variant the letter.
 - If one of several spellings that are added together is refused, none is added.
+- In a spelling that's added or that's in a table, `I` is always `i`, even while it's `ı` in words.
 - Variants break a tie at the first place, from the left, where they differ. Words that still tie stay in their file's order.
 - A space is shown as `␣`, an accent by itself on `◌`, and any other invisible character by its code, as in `[U+00A0]`.
 - A skipped character still parts a letter group, so `n-g` isn't `ng`.

@@ -49,14 +49,22 @@ It's CSV, with a row for each spelling. `variant` is 0 for a letter itself.
     1,1,â
     2,0,b
 
-To sort by it, put each word in lower case and in Unicode's form NFC, and split it from the left, always taking the longest spelling. Compare the words' positions, and only if those all match, their variants. NOTES.md says what happens to characters that aren't listed.
+To sort by it:
+
+1. Put each word in Unicode's form NFC, which joins a letter and its accent wherever Unicode has one character for both.
+2. If `ı` by itself is a letter of the table, with variant 0, change each `I` that's left to `ı`.
+3. Put each character in lower case, and the word in NFC again. Any other `I` becomes `i`. `İ` is always a plain `i`, `Î` is always `î`, and so on.
+4. Split the word from the left, always taking the longest spelling.
+5. Compare the words' positions, and only if those all match, their variants.
+
+NOTES.md says what happens to characters that aren't listed.
 
 ## What's proved
 The proofs are about calls that return, so they don't rule out a panic. They rely on the claims of Stet's own libraries, such as its sort and its graph search.
 
 **Splitting and sorting**
 - Splitting covers the whole word, and takes the longest listed spelling at each step, or else one character.
-- A word is compared by all of its pieces, however many it has, apart from unlisted characters that are skipped. Which characters those are, and ignoring capitals beforehand, are only tested.
+- A word is compared by all of its pieces, however many it has, apart from unlisted characters that are skipped. Which characters those are, and putting the word in lower case beforehand, with its rule for `I`, are only tested.
 - Two words are compared by their base letters in dictionary order, and by their variants only if the base letters match throughout.
 - The index has each word of the sample once, in that order, and words that tie are in their file's order.
 
@@ -81,6 +89,7 @@ Saves by two workshops take turns. If another program writes the table in the in
 
 ## What's only tested
 - The index's order, the pairs that are blamed and the circles are also compared with a model that tries every order of a small alphabet, and the circles with a second one on a to z. Editing, undo and redo are compared with a third.
+- How names are read is compared with a model of the rules under "The table", through edits, undo and redo. That covers the index, the splits on the screen and the pairs that are blamed.
 - A saved table opens as the same order. Saving is tested with crashes, disk faults, two editors at once, and files that someone else has created, changed or damaged.
 - Reading the lists is tested with every kind of line break, and `r` with files, links and pipes.
 - The screen and its keys are tested with examples and with random keys, and by scrolling through long lists of words, problems and pairs. With 100,000 names in the index and as many in a trusted list, a move takes about a third of a second.

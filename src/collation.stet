@@ -1,7 +1,6 @@
 // The order that an outline gives to words.
 import unicode
 import ./outline { Outline }
-import ./spellings
 import ./splitting { Piece, Unit }
 
 // A letter's place in the order, where lower comes first. For a listed spelling, it's the row.
@@ -28,16 +27,15 @@ spec fn place(piece: Piece, row_count: Int) -> Int {
 
 pub fn sort_key(letters: Outline, word: Str) -> SortKey {
   // The key has every piece of the whole word that counts, in order, and nothing else.
-  claim result.forms
-    == splitting.split(letters, spellings.fold(word))
-      .filter(piece => counts(piece))
-      .map(piece => place(piece, letters.rows.size))
+  claim result.forms == splitting.split(letters, word)
+    .filter(piece => counts(piece))
+    .map(piece => place(piece, letters.rows.size))
 
   claim every at, form in result.forms {
     result.bases[at] == if form < letters.rows.size { letters.base_of(form) } else { form }
   }
 
-  pieces = splitting.split(letters, spellings.fold(word))
+  pieces = splitting.split(letters, word)
   forms = pieces.filter_map(piece => rank_of(letters, piece.unit))
   bases = forms.map(form => if form < letters.rows.size { letters.base_of(form) } else { form })
   SortKey { bases, forms }

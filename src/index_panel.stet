@@ -53,7 +53,7 @@ fn rise_width(app: App) -> Size { "{app.index.size}".size + 1 }
 // Shows how a word is split, with the selected row and any unlisted letters picked out.
 fn split_runs(app: App, word: Str) -> List<Run> {
   var runs = List<Run>()
-  for piece in splitting.split(app.outline, spellings.fold(word)) {
+  for piece in splitting.split(app.outline, word) {
     run = match piece.unit {
       :listed(row) => Run {
         text: spellings.label(app.outline.rows[row].spelling),

@@ -1,5 +1,7 @@
 // Splits a word into the letters that the outline lists.
+import unicode
 import ./outline { Outline, Row }
+import ./spellings
 
 // A listed spelling with its row in the outline, or a character at which none begins.
 pub type Unit = listed(Size) | unlisted(Char)
@@ -24,9 +26,23 @@ spec fn is_longest(piece: Piece, rows: [Row], word: [u8]) -> Bool {
   }
 }
 
-// The word has to be folded already, as the outline's spellings are.
+// Splits a word as it was typed. The pieces' places are in its folded form.
 pub fn split(letters: Outline, word: Str) -> List<Piece> {
-  claim every piece in result { is_longest(piece, letters.rows, word.bytes) }
+  split_folded(letters.rows, fold_word(letters.rows, word))
+}
+
+// Folds a word as spellings are folded, except that I is the capital of ı if that's a letter.
+fn fold_word(rows: [Row], word: Str) -> Text {
+  if word.has('I') and rows.any(row => row.spelling == "ı" and not row.is_variant) {
+    // An I is joined to its accent first, since İ and Î keep their own small letters.
+    return spellings.fold(unicode.nfc(word).replace("I", "ı"))
+  }
+
+  spellings.fold(word)
+}
+
+fn split_folded(rows: [Row], word: Str) -> List<Piece> {
+  claim every piece in result { is_longest(piece, rows, word.bytes) }
 
   // The pieces cover the whole word, with no gap or overlap.
   claim every at, piece in result {
@@ -37,7 +53,7 @@ pub fn split(letters: Outline, word: Str) -> List<Piece> {
 
   var pieces = List<Piece>(), start: Size = 0
   while start < word.size {
-    piece = piece_at(letters.rows, word.bytes, start)
+    piece = piece_at(rows, word.bytes, start)
     pieces.push(piece)
     start = piece.end
   }
