@@ -6,29 +6,35 @@ import ./spellings
 // A listed spelling with its row in the outline, or a character at which none begins.
 pub type Unit = listed(Size) | unlisted(Char)
 
-// A unit, and the bytes of the word that it covers.
+// A unit, and the characters of the folded word that it covers.
 pub data Piece { unit: Unit, start: Size, end: Size }
 
+// Whether the word has this spelling, from `start` on.
+spec fn has_at(word: [Char], start: Int, spelling: [Char]) -> Bool {
+  0 <= start <= word.size - spelling.size
+    and every at, char in spelling { word[start + at] == char }
+}
+
 // Whether this piece is the longest listed spelling at its place, or else just the next character.
-spec fn is_longest(piece: Piece, rows: [Row], word: [u8]) -> Bool {
+spec fn is_longest(piece: Piece, rows: [Row], word: [Char]) -> Bool {
   piece.start < piece.end <= word.size and match piece.unit {
     :listed(at) => at < rows.size
-      and rows[at].spelling.bytes == word[piece.start..piece.end]
+      and has_at(word, piece.start, rows[at].spelling.char_list())
+      and piece.end == piece.start + rows[at].spelling.char_list().size
       and every row in rows {
-        if word[piece.start..].starts_with(row.spelling) {
-          row.spelling.size <= piece.end - piece.start
+        if has_at(word, piece.start, row.spelling.char_list()) {
+          row.spelling.char_list().size <= piece.end - piece.start
         }
       }
-    :unlisted(char) => word.decode_char(piece.start) is some((found, size))
-      and found == char
-      and piece.end == piece.start + size
-      and every row in rows { not word[piece.start..].starts_with(row.spelling) }
+    :unlisted(char) => char == word[piece.start]
+      and piece.end == piece.start + 1
+      and every row in rows { not has_at(word, piece.start, row.spelling.char_list()) }
   }
 }
 
-// Splits a word as it was typed. The pieces' places are in its folded form.
+// Splits a word as it was typed.
 pub fn split(letters: Outline, word: Str) -> List<Piece> {
-  split_folded(letters.rows, fold_word(letters.rows, word))
+  split_folded(letters.rows, fold_word(letters.rows, word).char_list())
 }
 
 // Folds a word as spellings are folded, except that I is the capital of ı if that's a letter.
@@ -41,8 +47,8 @@ fn fold_word(rows: [Row], word: Str) -> Text {
   spellings.fold(word)
 }
 
-fn split_folded(rows: [Row], word: Str) -> List<Piece> {
-  claim every piece in result { is_longest(piece, rows, word.bytes) }
+fn split_folded(rows: [Row], word: [Char]) -> List<Piece> {
+  claim every piece in result { is_longest(piece, rows, word) }
 
   // The pieces cover the whole word, with no gap or overlap.
   claim every at, piece in result {
@@ -53,7 +59,12 @@ fn split_folded(rows: [Row], word: Str) -> List<Piece> {
 
   var pieces = List<Piece>(), start: Size = 0
   while start < word.size {
-    piece = piece_at(rows, word.bytes, start)
+    piece = if longest_row(rows, word, start) is some((row, end)) {
+      Piece { unit: :listed(row), start, end }
+    } else {
+      Piece { unit: :unlisted(word[start]), start, end: start + 1 }
+    }
+
     pieces.push(piece)
     start = piece.end
   }
@@ -61,41 +72,55 @@ fn split_folded(rows: [Row], word: Str) -> List<Piece> {
   pieces
 }
 
-fn piece_at(rows: [Row], word: [u8], start: Size) -> Piece {
+// Returns the row of the longest spelling that the word has at `start`, and where that ends.
+fn longest_row(rows: [Row], word: [Char], start: Size) -> (Size, Size)? {
   require start < word.size
-  claim result.start == start and is_longest(result, rows, word)
-
-  if longest_row(rows, word[start..]) is some(row) {
-    return Piece { unit: :listed(row), start, end: start + rows[row].spelling.size }
+  claim if result is some((at, end)) {
+    at < rows.size
+      and start < end
+      and has_at(word, start, rows[at].spelling.char_list())
+      and end == start + rows[at].spelling.char_list().size
   }
 
-  (char, size) = word.decode_char(start) else panic("a spelling ended inside a character")
-  Piece { unit: :unlisted(char), start, end: start + size }
-}
-
-// Returns the row of the longest spelling that `rest` begins with.
-fn longest_row(rows: [Row], rest: [u8]) -> Size? {
-  claim if result is some(at) { at < rows.size and rest.starts_with(rows[at].spelling) }
   claim every row in rows {
-    if rest.starts_with(row.spelling) {
-      result is some(at) and row.spelling.size <= rows[at].spelling.size
+    if has_at(word, start, row.spelling.char_list()) {
+      result is some((_, end)) and start + row.spelling.char_list().size <= end
     }
   }
 
-  var best: Size? = none, best_size = 0
+  var best: Size? = none, best_end = start
   for at, row in rows {
     invariant if best is some(found) {
       found < at
-        and rest.starts_with(rows[found].spelling)
-        and best_size == rows[found].spelling.size
+        and start < best_end
+        and has_at(word, start, rows[found].spelling.char_list())
+        and best_end == start + rows[found].spelling.char_list().size
     } else {
-      best_size == 0
+      best_end == start
     }
 
-    if row.spelling.size > best_size and rest.starts_with(row.spelling) {
-      (best, best_size) = (at, row.spelling.size)
+    if end_of(row.spelling, word, start) is some(end) and end > best_end {
+      (best, best_end) = (at, end)
     }
   }
 
-  best
+  (try best, best_end)
+}
+
+// Returns where the spelling ends, if the word has it at `start`.
+fn end_of(spelling: Str, word: [Char], start: Size) -> Size? {
+  require start <= word.size
+  claim (result is not none) == has_at(word, start, spelling.char_list())
+  claim if result is some(end) { end == start + spelling.char_list().size }
+
+  var at = start
+  for char in spelling.chars {
+    invariant start <= at <= word.size
+      and word[start..at] + _rest.char_list() == spelling.char_list()
+
+    if word.get(at) != char { return none }
+    at += 1
+  }
+
+  at
 }
