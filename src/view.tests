@@ -1,4 +1,5 @@
 // A Session runs the view with no terminal.
+import io
 import random
 import system { FakeDisk }
 import ./app { Lists }
@@ -236,6 +237,47 @@ test "I is ı only while ı is a letter, and not a variant" {
 }
 
 test "an I that's added as a spelling is i, even beside ı" { expect arranged("ı", "aI\r") == "ı i" }
+
+const uzbek = "a b d e f g h i j k l m n o p q r s t u v x y z o' g' sh ch ng"
+
+const uzbek_names =
+  "Guliston,Olmaliq,Zomin,O\u{2018}rtaovul,G\u{2bb}azalkent,G\u{2019}uzor,Shahrisabz"
+
+test "in Uzbek, o' and g' are found with any apostrophe, and saved with the plain one" {
+  var app = with_names(uzbek, uzbek_names)
+  screen = press(edit app, "s")
+  expect index_names(app) == uzbek_names and screen.contains("agrees with 6 pairs")
+  expect has_line(screen, ["G’uzor", "g'·u·z·o·r"])
+  expect io.read_text("order.csv").contains("\n25,0,o'\n26,0,g'\n")
+}
+
+test "an apostrophe that no spelling takes is skipped or pointed out, as it was typed" {
+  var app = App.new(outline_of(uzbek), Lists {
+    sample: word_list.parse("sample", "Sa\u{2019}dulla\nSa\u{2bc}dulla"),
+    trusted: [word_list.parse("atlas", uzbek_names.replace(",", "\n"))],
+  })
+
+  for (keys, apostrophe) in [("", "\u{2bc}?"), ("a\u{2bc}\r", "\u{2bc}")] {
+    screen = press(edit app, keys)
+    expect has_line(screen, ["Sa\u{2019}dulla", "s·a·d·u·l·l·a"])
+    expect has_line(screen, ["Sa\u{2bc}dulla", "s·a·{apostrophe}·d·u·l·l·a"])
+    expect screen.contains("agrees with 6 pairs")
+  }
+}
+
+test "an apostrophe matches only itself for as long as it's listed" {
+  var app = with_sample("' ‘ a s", "s‘a\nsa\ns’a\ns'a")
+  expect index_names(app) == "s’a,s'a,s‘a,sa"
+  _ = press(edit app, "{down}d")
+  expect index_names(app) == "s‘a,s’a,s'a,sa"
+  _ = press(edit app, "u")
+  expect index_names(app) == "s’a,s'a,s‘a,sa"
+}
+
+test "a listed curly apostrophe doesn't match a plain one" {
+  var app = with_sample("’ a s", "s'a")
+  expect has_line(press(edit app, ""), ["s'a", " s·a "])
+}
 
 test "with no pairs to check, it doesn't say that they agree" {
   var app = with_trusted("a b", each("", "Ab"))
