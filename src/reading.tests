@@ -19,9 +19,22 @@ const keystrokes: List<(Text, Text)> = [
   ("I\u{302}", "î"),
   ("o", "o"),
   ("O", "o"),
+  ("'", "'"),
+  ("\u{2019}", "\u{2019}"),
+  ("\u{2018}", "\u{2018}"),
+  ("\u{2bc}", "\u{2bc}"),
+  ("\u{2bb}", "\u{2bb}"),
 ]
 
 const listable: List<Text> = ["ı", "i", "î", "o", "ıo", "io", "oı"]
+  + ["'", "o'", "'o", "''", "o'o", "ı'"]
+  + ["\u{2019}", "\u{2bc}", "o\u{2018}", "\u{2bb}'"]
+
+// What a listed character also matches, unless that's in a spelling too.
+const also_matches: List<(Char, Text)> = [('\'', "\u{2019}\u{2018}\u{2bc}\u{2bb}")]
+
+// To Unicode, the other two apostrophes are letters.
+const skipped = "'\u{2019}\u{2018}"
 
 // Positions in `keystrokes`.
 type Name = List<Int>
@@ -39,14 +52,25 @@ fn in_small_letters(rows: [Row], name: Name) -> List<Char> {
   })
 }
 
+fn fits(rows: [Row], spelling: [Char], part: [Char]) -> Bool {
+  spelling.size == part.size and every at, char in part {
+    is_listed = rows.any(row => row.spelling.contains("{char}"))
+    spelling[at] == char
+      or (not is_listed and also_matches.any(((plain, others)) => {
+        spelling[at] == plain and others.chars.has(char)
+      }))
+  }
+}
+
 fn split_name(rows: [Row], rest: [Char]) -> List<Letter> {
   first = rest.first() else return []
   for size in reverse 1..=rest.size {
-    form = rows.find_where(row => row.spelling.char_list() == rest[..size]) else continue
+    form = rows.find_where(row => fits(rows, row.spelling.char_list(), rest[..size])) else continue
     base = rows[..form + 1].find_last_where(row => not row.is_variant) else panic("no letter")
     return [Letter { shown: rows[form].spelling, base, form }] + split_name(rows, rest[size..])
   }
 
+  if skipped.chars.has(first) { return split_name(rows, rest[1..]) }
   last = 1000 + Int(first)
   [Letter { shown: "{first}?", base: last, form: last }] + split_name(rows, rest[1..])
 }

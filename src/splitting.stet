@@ -9,26 +9,34 @@ pub type Unit = listed(Size) | unlisted(Char)
 // A unit, and the characters of the folded word that it covers.
 pub data Piece { unit: Unit, start: Size, end: Size }
 
-// Whether the word has this spelling, from `start` on.
-spec fn has_at(word: [Char], start: Int, spelling: [Char]) -> Bool {
+// Whether a spelling's character matches one that was typed in a word.
+spec fn matches(rows: [Row], listed: Char, typed: Char) -> Bool {
+  is_alike = listed == '\'' and typed is '\u{2019}' | '\u{2018}' | '\u{2bc}' | '\u{2bb}'
+  listed == typed or (is_alike and every row in rows { not row.spelling.char_list().has(typed) })
+}
+
+// Whether a spelling matches the word, from `start` on.
+spec fn matches_at(rows: [Row], word: [Char], start: Int, spelling: [Char]) -> Bool {
   0 <= start <= word.size - spelling.size
-    and every at, char in spelling { word[start + at] == char }
+    and every at, char in spelling { matches(rows, char, word[start + at]) }
 }
 
 // Whether this piece is the longest listed spelling at its place, or else just the next character.
 spec fn is_longest(piece: Piece, rows: [Row], word: [Char]) -> Bool {
   piece.start < piece.end <= word.size and match piece.unit {
     :listed(at) => at < rows.size
-      and has_at(word, piece.start, rows[at].spelling.char_list())
+      and matches_at(rows, word, piece.start, rows[at].spelling.char_list())
       and piece.end == piece.start + rows[at].spelling.char_list().size
       and every row in rows {
-        if has_at(word, piece.start, row.spelling.char_list()) {
+        if matches_at(rows, word, piece.start, row.spelling.char_list()) {
           row.spelling.char_list().size <= piece.end - piece.start
         }
       }
     :unlisted(char) => char == word[piece.start]
       and piece.end == piece.start + 1
-      and every row in rows { not has_at(word, piece.start, row.spelling.char_list()) }
+      and every row in rows {
+        not matches_at(rows, word, piece.start, row.spelling.char_list())
+      }
   }
 }
 
@@ -78,12 +86,12 @@ fn longest_row(rows: [Row], word: [Char], start: Size) -> (Size, Size)? {
   claim if result is some((at, end)) {
     at < rows.size
       and start < end
-      and has_at(word, start, rows[at].spelling.char_list())
+      and matches_at(rows, word, start, rows[at].spelling.char_list())
       and end == start + rows[at].spelling.char_list().size
   }
 
   claim every row in rows {
-    if has_at(word, start, row.spelling.char_list()) {
+    if matches_at(rows, word, start, row.spelling.char_list()) {
       result is some((_, end)) and start + row.spelling.char_list().size <= end
     }
   }
@@ -93,7 +101,7 @@ fn longest_row(rows: [Row], word: [Char], start: Size) -> (Size, Size)? {
     invariant if best is some(found) {
       found < at
         and start < best_end
-        and has_at(word, start, rows[found].spelling.char_list())
+        and matches_at(rows, word, start, rows[found].spelling.char_list())
         and best_end == start + rows[found].spelling.char_list().size
     } else {
       best_end == start
@@ -110,7 +118,7 @@ fn longest_row(rows: [Row], word: [Char], start: Size) -> (Size, Size)? {
 // Returns where the spelling ends, if the word has it at `start`.
 fn end_of(spelling: Str, word: [Char], start: Size) -> Size? {
   require start <= word.size
-  claim (result is not none) == has_at(word, start, spelling.char_list())
+  claim (result is not none) == word[start..].starts_with(spelling.char_list())
   claim if result is some(end) { end == start + spelling.char_list().size }
 
   var at = start

@@ -30,3 +30,21 @@ test "a character that isn't listed is a piece by itself" {
   expect dotted("c h c'h", "c'h'") == "c'h.[']"
   expect dotted("a", "") == ""
 }
+
+// Returns each character that this spelling matches, if it's the only one listed.
+fn matched_by(spelling: Str) -> Text {
+  letters = outline_of(spelling)
+  var matched = ""
+  for code in 0..0x2_0000 {
+    char = Char.of(u32(code)) else continue
+    if split(letters, "{char}")[0].unit is :listed(_) { matched.push_char(char) }
+  }
+
+  matched
+}
+
+expect matched_by("'") == "'\u{2bb}\u{2bc}\u{2018}\u{2019}"
+
+test "the longest letter is taken, however its apostrophes were typed" {
+  expect dotted("' c c' c'h c'' h", "c’hc‘\u{2bb}c\u{2bc}") == "c'h.c''.c'"
+}
