@@ -65,19 +65,48 @@ fn split_folded(rows: [Row], word: [Char]) -> List<Piece> {
 
   claim word.size == if result.is_empty() { 0 } else { result[result.size - 1].end }
 
+  plain = word.map(char => listed_form(rows, char))
   var pieces = List<Piece>(), start: Size = 0
   while start < word.size {
-    piece = if longest_row(rows, word, start) is some((row, end)) {
-      Piece { unit: :listed(row), start, end }
-    } else {
-      Piece { unit: :unlisted(word[start]), start, end: start + 1 }
-    }
-
+    piece = piece_at(rows, word, plain, start)
     pieces.push(piece)
     start = piece.end
   }
 
   pieces
+}
+
+// Returns the one character that a listed spelling can match this one with.
+fn listed_form(rows: [Row], typed: Char) -> Char {
+  claim every row in rows {
+    every listed in row.spelling.char_list() { matches(rows, listed, typed) == (listed == result) }
+  }
+
+  plain = plain_form(typed) else return typed
+  if rows.any(row => row.spelling.chars.any(char => char == typed)) { typed } else { plain }
+}
+
+table plain_form(typed: Char) -> Char? {
+  '\u{2019}' or '\u{2018}' or '\u{2bc}' or '\u{2bb}' => '\''
+  else => none
+}
+
+// Spellings are looked for in `plain`, but a character that none takes is kept as it's in `word`.
+fn piece_at(rows: [Row], word: [Char], plain: [Char], start: Size) -> Piece {
+  require start < word.size
+  proved require plain == word.map(char => listed_form(rows, char))
+  claim result.start == start and is_longest(result, rows, word)
+
+  prove every row in rows {
+    matches_at(rows, word, start, row.spelling.char_list())
+      == plain[start..].starts_with(row.spelling.char_list())
+  }
+
+  if longest_row(rows, plain, start) is some((row, end)) {
+    return Piece { unit: :listed(row), start, end }
+  }
+
+  Piece { unit: :unlisted(word[start]), start, end: start + 1 }
 }
 
 // Returns the row of the longest spelling that the word has at `start`, and where that ends.
@@ -86,12 +115,12 @@ fn longest_row(rows: [Row], word: [Char], start: Size) -> (Size, Size)? {
   claim if result is some((at, end)) {
     at < rows.size
       and start < end
-      and matches_at(rows, word, start, rows[at].spelling.char_list())
+      and word[start..].starts_with(rows[at].spelling.char_list())
       and end == start + rows[at].spelling.char_list().size
   }
 
   claim every row in rows {
-    if matches_at(rows, word, start, row.spelling.char_list()) {
+    if word[start..].starts_with(row.spelling.char_list()) {
       result is some((_, end)) and start + row.spelling.char_list().size <= end
     }
   }
@@ -101,7 +130,7 @@ fn longest_row(rows: [Row], word: [Char], start: Size) -> (Size, Size)? {
     invariant if best is some(found) {
       found < at
         and start < best_end
-        and matches_at(rows, word, start, rows[found].spelling.char_list())
+        and word[start..].starts_with(rows[found].spelling.char_list())
         and best_end == start + rows[found].spelling.char_list().size
     } else {
       best_end == start
