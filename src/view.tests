@@ -5,6 +5,7 @@ import system { FakeDisk }
 import ./app { Lists }
 import ./notation { notation_of, outline_of }
 import ./index
+import ./outline { Outline }
 import ./trusted
 import ./word_list { WordList }
 
@@ -277,6 +278,18 @@ test "an apostrophe matches only itself for as long as it's listed" {
 test "a listed curly apostrophe doesn't match a plain one" {
   var app = with_sample("’ a s", "s'a")
   expect has_line(press(edit app, ""), ["s'a", " s·a "])
+}
+
+test "a listed space is found in names that were typed with a no-break space" {
+  saints = "San Juan,San\u{a0}Pedro,San\u{202f}Rafael"
+  var app = with_names("␣ {notation_of(Outline.a_to_z())}", "{saints},Sandia")
+  screen = press(edit app, "")
+  expect index_names(app) == "{saints},Sandia" and screen.contains("agrees with 3 pairs")
+  expect has_line(screen, ["San\u{a0}Pedro", "s·a·n·␣·p·e·d·r·o"])
+  expect has_line(screen, ["San\u{202f}Rafael", "s·a·n·␣·r·a·f·a·e·l"])
+
+  _ = press(edit app, "d")
+  expect index_names(app) == "Sandia,{saints}"
 }
 
 test "with no pairs to check, it doesn't say that they agree" {
