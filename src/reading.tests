@@ -24,17 +24,24 @@ const keystrokes: List<(Text, Text)> = [
   ("\u{2018}", "\u{2018}"),
   ("\u{2bc}", "\u{2bc}"),
   ("\u{2bb}", "\u{2bb}"),
+  (" ", " "),
+  ("\u{a0}", "\u{a0}"),
+  ("\u{202f}", "\u{202f}"),
 ]
 
 const listable: List<Text> = ["ı", "i", "î", "o", "ıo", "io", "oı"]
   + ["'", "o'", "'o", "''", "o'o", "ı'"]
   + ["\u{2019}", "\u{2bc}", "o\u{2018}", "\u{2bb}'"]
+  + [" ", "o ", "o o", "' ", "\u{a0}", "i\u{202f}"]
 
 // What a listed character also matches, unless that's in a spelling too.
-const also_matches: List<(Char, Text)> = [('\'', "\u{2019}\u{2018}\u{2bc}\u{2bb}")]
+const also_matches: List<(Char, Text)> = [
+  ('\'', "\u{2019}\u{2018}\u{2bc}\u{2bb}"),
+  (' ', "\u{a0}\u{202f}"),
+]
 
 // To Unicode, the other two apostrophes are letters.
-const skipped = "'\u{2019}\u{2018}"
+const skipped = "'\u{2019}\u{2018} \u{a0}\u{202f}"
 
 // Positions in `keystrokes`.
 type Name = List<Int>
@@ -67,7 +74,11 @@ fn split_name(rows: [Row], rest: [Char]) -> List<Letter> {
   for size in reverse 1..=rest.size {
     form = rows.find_where(row => fits(rows, row.spelling.char_list(), rest[..size])) else continue
     base = rows[..form + 1].find_last_where(row => not row.is_variant) else panic("no letter")
-    return [Letter { shown: rows[form].spelling, base, form }] + split_name(rows, rest[size..])
+    shown = rows[form].spelling
+      .replace(" ", "␣")
+      .replace("\u{a0}", "[U+00A0]")
+      .replace("\u{202f}", "[U+202F]")
+    return [Letter { shown, base, form }] + split_name(rows, rest[size..])
   }
 
   if skipped.chars.has(first) { return split_name(rows, rest[1..]) }
@@ -83,7 +94,7 @@ fn check_index(app: App, names: [Name], splits: [List<Letter>]) {
   order = List.filled_by(names.size, at => at).sorted_by(at => key(splits[at]))
   expect app.index.map(entry => Int(entry.word)) == order
 
-  var session = ui.Session.new((60, names.size + 2))
+  var session = ui.Session.new((100, names.size + 2))
   screen =
     session.render((edit provider) => with ui.View = edit provider { index_panel.show(app) }).text()
   for place, at in order {

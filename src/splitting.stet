@@ -11,7 +11,8 @@ pub data Piece { unit: Unit, start: Size, end: Size }
 
 // Whether a spelling's character matches one that was typed in a word.
 spec fn matches(rows: [Row], listed: Char, typed: Char) -> Bool {
-  is_alike = listed == '\'' and typed is '\u{2019}' | '\u{2018}' | '\u{2bc}' | '\u{2bb}'
+  is_alike = (listed == '\'' and typed is '\u{2019}' | '\u{2018}' | '\u{2bc}' | '\u{2bb}')
+    or (listed == ' ' and typed is '\u{a0}' | '\u{202f}')
   listed == typed or (is_alike and every row in rows { not row.spelling.char_list().has(typed) })
 }
 

@@ -44,7 +44,9 @@ fn matched_by(spelling: Str) -> Text {
 }
 
 expect matched_by("'") == "'\u{2bb}\u{2bc}\u{2018}\u{2019}"
+expect matched_by("␣") == " \u{a0}\u{202f}"
 
-test "the longest letter is taken, however its apostrophes were typed" {
+test "the longest letter is taken, however its apostrophes and spaces were typed" {
+  expect dotted("␣ ' t 't␣", "’t\u{a0}'t\u{202f}\u{a0}t") == "'t .'t . .t"
   expect dotted("' c c' c'h c'' h", "c’hc‘\u{2bb}c\u{2bc}") == "c'h.c''.c'"
 }
