@@ -3,14 +3,14 @@
 ## Open questions about the spec
 - **What is a "letter group"?** It's taken to be a letter of several keystrokes, such as `ch`. The outline has no headings that gather letters.
 - **Do capitals count?** They're ignored, since place names begin with one. So a spelling in which `Q` and `q` are different letters can't be described. The alternative is to let a capital be listed as a spelling of its own.
-- **What about characters that aren't listed?** A letter, digit or accent sorts after all the listed letters, and is pointed out. Spaces, punctuation and symbols are skipped, unless they're listed. That's silent, so listing the space does nothing for a name that's typed with a no-break space.
+- **What about characters that aren't listed?** A letter, digit or accent sorts after all the listed letters, and is pointed out. Spaces, punctuation and symbols are skipped, unless they're listed.
 - **May an order be saved while the trusted lists disagree with it?** Yes, since a list can be the one that's wrong.
 - **Should words be compared across one with an unlisted letter?** They aren't. With `ö` unlisted, the lists `a ö b` and `b a` give "ö isn't listed" and "b must come before a", and their circle only appears once `ö` is listed. The alternative is to compare `a` with `b` too, and show pairs that aren't neighbors.
 - **Should unsaved work survive a closed window or a dropped connection?** It doesn't, since it's printed to a terminal that has gone. The alternative is a recovery file beside the table, which means letting the program write a second file.
 - **Do other programs write the table while a workshop is open?** A change of theirs in the last instant of a save is lost, since they don't take turns with it. The alternative is to keep each table that's replaced as a backup, which also needs a second file.
 
 ## Rules that must always hold
-1. A word is always split by taking the longest listed letter that matches, from the left, however its apostrophes were typed. The index and the trusted lists use the same split.
+1. A word is always split by taking the longest listed letter that matches, from the left, however its apostrophes and spaces were typed. The index and the trusted lists use the same split.
 2. Variants only break a tie between words whose base letters match throughout.
 3. Rearranging never loses a letter or lists one twice, and the index never loses a word.
 4. I'm told that the trusted lists agree with my order only if they do, and every pair that disagrees is shown.
@@ -25,7 +25,7 @@
 - In a spelling that's added or that's in a table, `I` is always `i`, even while it's `ı` in words.
 - Variants break a tie at the first place, from the left, where they differ. Words that split into the same spellings tie, and stay in their file's order.
 - A space is shown as `␣`, an accent by itself on `◌`, and any other invisible character by its code, as in `[U+00A0]`.
-- An apostrophe that no spelling takes goes by what was typed: `ʼ` (U+02BC) and `ʻ` (U+02BB) are unlisted letters, and the others are skipped.
+- An apostrophe or a space that no spelling takes goes by what was typed: `ʼ` (U+02BC) and `ʻ` (U+02BB) are unlisted letters, and the others are skipped.
 - Names are shown as they were typed, and splits show the listed spellings.
 - A skipped character still parts a letter group, so `n-g` isn't `ng`.
 - A table that was edited by hand is refused if its numbers don't follow the order of its rows.

@@ -56,7 +56,8 @@ To sort by it:
 3. Put each character in lower case, and the word in NFC again. Any other `I` becomes `i`. `İ` is always a plain `i`, `Î` is always `î`, and so on.
 4. Split the word from the left, always taking the longest spelling that matches.
    - A plain `'` in a spelling, alone or in a group, also matches `’` (U+2019), `‘` (U+2018), `ʼ` (U+02BC) and `ʻ` (U+02BB).
-   - Once any spelling contains one of those characters, that one matches only itself, in every word. The others still match the plain one.
+   - A plain space in a spelling also matches the no-break spaces U+00A0 and U+202F.
+   - Once any spelling contains one of those six characters, that one matches only itself, in every word. The others still match the plain one.
    - It works one way: a listed `’` doesn't match `'`.
 5. Compare the words' positions, and only if those all match, their variants.
 
@@ -66,7 +67,7 @@ NOTES.md says what happens to characters that aren't listed.
 The proofs are about calls that return, so they don't rule out a panic. They rely on the claims of Stet's own libraries, such as its sort and its graph search.
 
 **Splitting and sorting**
-- Splitting covers the whole word, and takes the longest listed spelling that matches at each step, however the word's apostrophes were typed. If none matches, it takes one character, and doesn't make it plain.
+- Splitting covers the whole word, and takes the longest listed spelling that matches at each step, however the word's apostrophes and spaces were typed. If none matches, it takes one character, and doesn't make it plain.
 - A word is compared by all of its pieces, however many it has, apart from unlisted characters that are skipped. Which characters those are, and putting the word in lower case beforehand, with its rule for `I`, are only tested.
 - Two words are compared by their base letters in dictionary order, and by their variants only if the base letters match throughout.
 - The index has each word of the sample once, in that order, and words that tie are in their file's order.

@@ -89,7 +89,8 @@ fn listed_form(rows: [Row], typed: Char) -> Char {
 
 table plain_form(typed: Char) -> Char? {
   '\u{2019}' or '\u{2018}' or '\u{2bc}' or '\u{2bb}' => '\''
-  else => none
+  '\u{a0}' or '\u{202f}' => ' '
+  else                   => none
 }
 
 // Spellings are looked for in `plain`, but a character that none takes is kept as it's in `word`.
