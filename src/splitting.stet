@@ -148,9 +148,12 @@ fn longest_row(rows: [Row], word: [Char], start: Size) -> (Size, Size)? {
 
 // Returns where the spelling ends, if the word has it at `start`.
 fn end_of(spelling: Str, word: [Char], start: Size) -> Size? {
-  require start <= word.size
+  require start < word.size and not spelling.is_empty()
   claim (result is not none) == word[start..].starts_with(spelling.char_list())
   claim if result is some(end) { end == start + spelling.char_list().size }
+
+  // Most spellings can be ruled out by their first byte, which is quicker than decoding them.
+  if spelling[0] < 0x80 and Char(spelling[0]) != word[start] { return none }
 
   var at = start
   for char in spelling.chars {
