@@ -2,29 +2,37 @@
 """Runs the built program on 100,000 names, as the index and as two trusted lists.
 
 One list is sorted here, independently of the program. The other is shuffled, which makes about as
-many circles as there can be.
+many circles as there can be. The names are typed with capitals, and with every kind of apostrophe
+and space.
 """
 import random, re
 from workshop import Workshop, write
 
 FAMILIES = [family.split("/") for family in
             "a/â b c ch d dd e/ê f ff g ng h i/î j l ll m n o/ô p ph r rh s t th u w/ŵ y/ŷ".split()]
+FAMILIES += [["ı"], ["o'"], ["g'"], ["n g"], ["'"], [" "]]
 PLACES = {spelling: (position, variant)
           for position, family in enumerate(FAMILIES, 1) for variant, spelling in enumerate(family)}
 LETTER = re.compile("|".join(sorted(PLACES, key=len, reverse=True)))
 
 
 def sort_key(name):
-    return list(zip(*(PLACES[letter] for letter in LETTER.findall(name.lower()))))
+    return list(zip(*(PLACES[letter] for letter in LETTER.findall(name))))
+
+
+def typed(name):
+    ways = {"'": "'\u2019\u2018\u02bc\u02bb", " ": " \u00a0\u202f", "ı": "ıI", "i": ["i", "İ", "I\u0307"]}
+    first = "İ" if name[0] == "i" else name[0].upper()
+    return first + "".join(random.choice(ways.get(char, char)) for char in name[1:])
 
 
 random.seed(1)
-names = ["".join(random.choices(list(PLACES), k=random.randint(3, 12))).capitalize()
+names = ["".join(random.choices(list(PLACES), k=random.randint(3, 12))).strip() or "a"
          for _ in range(100_000)]
 table = ["position,variant,spelling"] + [f"{p},{v},{spelling}" for spelling, (p, v) in PLACES.items()]
 write("order.csv", table)
-write("shuffled.txt", names)
-write("sorted.txt", sorted(names, key=sort_key))
+write("shuffled.txt", map(typed, names))
+write("sorted.txt", map(typed, sorted(names, key=sort_key)))
 
 workshop = Workshop("order.csv", "-i", "shuffled.txt", "-t", "sorted.txt")
 workshop.press("", "agrees with 99,999 pairs")
