@@ -1,13 +1,7 @@
 # Notes
 
 ## Open questions about the spec
-- **What is a "letter group"?** It's taken to be a letter of several keystrokes, such as `ch`. The outline has no headings that gather letters.
-- **Do capitals count?** They're ignored, since place names begin with one. So a spelling in which `Q` and `q` are different letters can't be described. The alternative is to let a capital be listed as a spelling of its own.
-- **What about characters that aren't listed?** A letter, digit or accent sorts after all the listed letters, and is pointed out. Spaces, punctuation and symbols are skipped, unless they're listed.
-- **May an order be saved while the trusted lists disagree with it?** Yes, since a list can be the one that's wrong.
-- **Should words be compared across one with an unlisted letter?** They aren't. With `ö` unlisted, the lists `a ö b` and `b a` give "ö isn't listed" and "b must come before a", and their circle only appears once `ö` is listed. The alternative is to compare `a` with `b` too, and show pairs that aren't neighbors.
-- **Should unsaved work survive a closed window or a dropped connection?** It doesn't, since it's printed to a terminal that has gone. The alternative is a recovery file beside the table, which means letting the program write a second file.
-- **Do other programs write the table while a workshop is open?** A change of theirs in the last instant of a save is lost, since they don't take turns with it. The alternative is to keep each table that's replaced as a backup, which also needs a second file.
+None.
 
 ## Rules that must always hold
 1. A word is always split by taking the longest listed letter that matches, from the left, however its apostrophes and spaces were typed. The index and the trusted lists use the same split.
@@ -16,9 +10,13 @@
 4. I'm told that the trusted lists agree with my order only if they do, and every pair that disagrees is shown.
 5. If the trusted lists demand a circular order, I see word pairs that really form a circle. Otherwise I'm shown no circle.
 6. The table that I save opens again as the same order, and saving never damages it or silently replaces someone else's.
+7. If no letter is `ı`, and no spelling has a plain apostrophe or space, then a spelling matches only its own characters, apart from capitals and the way that an accent was typed.
 
 ## Other rules
 - A new table starts with a to z.
+- A letter group is a letter of several keystrokes, such as `ch`.
+- Apart from the rule for `I`, capitals are ignored, so `Q` and `q` can't be different letters.
+- An unlisted letter, digit or accent sorts after all the listed letters, and is pointed out. Unlisted spaces, punctuation and symbols are skipped.
 - A letter moves past whole families, and takes its variants along. A variant moves a row at a time, and may pass into the next family.
 - Nesting a letter nests its variants too. Deleting a letter makes its first variant the letter.
 - If one of several spellings that are added together is refused, none is added.
@@ -29,10 +27,11 @@
 - Names are shown as they were typed, and splits show the listed spellings.
 - A skipped character still parts a letter group, so `n-g` isn't `ng`.
 - A table that was edited by hand is refused if its numbers don't follow the order of its rows.
+- An order may be saved while the trusted lists disagree with it.
 - A save asks first if someone else has created the table, changed its order or made it invalid. Only `y` replaces it, and after Escape the next save asks again.
 - After a save that was refused or failed, the order counts as unsaved until one succeeds, even if the changes are undone.
 - `q` and Ctrl-C ask about unsaved changes. If the program is stopped by a signal, it prints the unsaved table and leaves the file alone.
 - A list's lines may end with LF, CR LF or CR. Unicode's other line breaks part two words too, but don't count in line numbers.
 - `r` keeps a list that came from a pipe as it was, and says so. If any other list can't be read, none changes.
-- Neighboring words in a trusted list are compared. A pair that an unlisted letter decides is reported as unchecked, and isn't part of any circle until that letter is listed.
+- Neighboring words in a trusted list are compared. A pair that an unlisted letter decides is reported as unchecked, and isn't part of any circle until that letter is listed. Words aren't compared across it.
 - A circle is for the letters as they're now split and nested, so adding a letter group or changing the nesting may break it. Each unmet demand that's on a circle is shown in one, which is the shortest through its first step.

@@ -63,11 +63,16 @@ To sort by it:
 
 NOTES.md says what happens to characters that aren't listed.
 
+## Limits
+- Closing the window loses unsaved work. There's no recovery file or backup.
+- If the table's folder is missing, that's reported at the first save. You can make the folder and save again.
+- A list can't come from standard input, but it may be given as `<(command)`.
+
 ## What's proved
 The proofs are about calls that return, so they don't rule out a panic. They rely on the claims of Stet's own libraries, such as its sort and its graph search.
 
 **Splitting and sorting**
-- Splitting covers the whole word, and takes the longest listed spelling that matches at each step, however the word's apostrophes and spaces were typed. If none matches, it takes one character, and doesn't make it plain.
+- Splitting covers the whole word, and takes the longest listed spelling that matches at each step, however the word's apostrophes and spaces were typed. If none matches, it takes one character, and doesn't make it plain. The index and the trusted lists use the same split.
 - A word is compared by all of its pieces, however many it has, apart from unlisted characters that are skipped. Which characters those are, and putting the word in lower case beforehand, with its rule for `I`, are only tested.
 - Two words are compared by their base letters in dictionary order, and by their variants only if the base letters match throughout.
 - The index has each word of the sample once, in that order, and words that tie are in their file's order.

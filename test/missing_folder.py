@@ -1,0 +1,13 @@
+#!/usr/bin/env python3
+"""Saves a table whose folder is only made after the built program has started."""
+import os
+from workshop import Workshop
+
+workshop = Workshop("new/order.csv")
+workshop.press("", "Outline")
+workshop.press("Js", "Not saved")
+os.mkdir("new")
+workshop.press("s", "Saved.")
+workshop.quit()
+with open("new/order.csv", encoding="utf-8") as saved:
+    assert saved.read().startswith("position,variant,spelling\n1,0,b\n2,0,a\n")
