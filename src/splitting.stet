@@ -99,11 +99,6 @@ fn piece_at(rows: [Row], word: [Char], plain: [Char], start: Size) -> Piece {
   proved require plain == word.map(char => listed_form(rows, char))
   claim result.start == start and is_longest(result, rows, word)
 
-  prove every row in rows {
-    matches_at(rows, word, start, row.spelling.char_list())
-      == plain[start..].starts_with(row.spelling.char_list())
-  }
-
   if longest_row(rows, plain, start) is some((row, end)) {
     return Piece { unit: :listed(row), start, end }
   }
