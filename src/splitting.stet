@@ -41,9 +41,29 @@ spec fn is_longest(piece: Piece, rows: [Row], word: [Char]) -> Bool {
   }
 }
 
-// Splits a word as it was typed.
-pub fn split(letters: Outline, word: Str) -> List<Piece> {
-  split_folded(letters.rows, fold_word(letters.rows, word).char_list())
+pub fn split(letters: Outline, typed: Str) -> List<Piece> {
+  claim every piece in result {
+    is_longest(piece, letters.rows, fold_word(letters.rows, typed).char_list())
+  }
+
+  // The pieces cover the whole word, with no gap or overlap.
+  claim every at, piece in result {
+    piece.start == if at == 0 { 0 } else { result[at - 1].end }
+  }
+
+  claim fold_word(letters.rows, typed).char_list().size
+    == if result.is_empty() { 0 } else { result[result.size - 1].end }
+
+  word = fold_word(letters.rows, typed).char_list()
+  plain = word.map(char => listed_form(letters.rows, char))
+  var pieces = List<Piece>(), start: Size = 0
+  while start < word.size {
+    piece = piece_at(letters.rows, word, plain, start)
+    pieces.push(piece)
+    start = piece.end
+  }
+
+  pieces
 }
 
 // Folds a word as spellings are folded, except that I is the capital of ı if that's a letter.
@@ -54,27 +74,6 @@ fn fold_word(rows: [Row], word: Str) -> Text {
   }
 
   spellings.fold(word)
-}
-
-fn split_folded(rows: [Row], word: [Char]) -> List<Piece> {
-  claim every piece in result { is_longest(piece, rows, word) }
-
-  // The pieces cover the whole word, with no gap or overlap.
-  claim every at, piece in result {
-    piece.start == if at == 0 { 0 } else { result[at - 1].end }
-  }
-
-  claim word.size == if result.is_empty() { 0 } else { result[result.size - 1].end }
-
-  plain = word.map(char => listed_form(rows, char))
-  var pieces = List<Piece>(), start: Size = 0
-  while start < word.size {
-    piece = piece_at(rows, word, plain, start)
-    pieces.push(piece)
-    start = piece.end
-  }
-
-  pieces
 }
 
 // Returns the one character that a listed spelling can match this one with.
