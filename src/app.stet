@@ -147,7 +147,11 @@ pub fn App.move(edit self, how: Move) {
 pub fn App.remove(edit self) {
   if @outline.rows.is_empty() { return }
   var letters = @outline
-  letters.remove(@selected)
+  letters.remove(@selected) catch e {
+    spelling = spellings.label(@outline.spelling_at(@selected))
+    return @warn("{spelling} can't be deleted, since it's a part of {e.reading.label()}")
+  }
+
   was_last = @selected == letters.rows.size
   @change(letters, if was_last and @selected > 0 { @selected - 1 } else { @selected })
 }

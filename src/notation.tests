@@ -1,10 +1,11 @@
 // Outlines written on one line, for tests. In "a/á/à b ch", á and à are variants of a. A
-// listed space is written as ␣.
-import ./outline { Outline, Row }
+// listed space is written as ␣. Each reading follows a semicolon, as in "a e s; ß = s s; æ = a e".
+import ./outline { Outline, Part, Reading, Row }
 
 pub fn outline_of(notation: Str) -> Outline {
   var built = Outline.new()
-  for family in notation.words() {
+  sections = notation.split(';').list()
+  for family in sections[0].words() {
     for at, written in family.split('/').list() {
       spelling = written.replace("␣", " ")
       built.insert(built.rows.size, Row { spelling, is_variant: at > 0 }) catch e {
@@ -13,7 +14,16 @@ pub fn outline_of(notation: Str) -> Outline {
     }
   }
 
+  for written in sections[1..] {
+    built.add_reading(reading_of(written)) catch _ { panic("{written} is refused") }
+  }
+
   built
+}
+
+pub fn reading_of(notation: Str) -> Reading {
+  words = notation.words().list()
+  Reading { spelling: words[0].replace("␣", " "), parts: words[2..].map(word => Part(copy word)) }
 }
 
 pub fn notation_of(shown: Outline) -> Text {
@@ -24,6 +34,10 @@ pub fn notation_of(shown: Outline) -> Text {
     }
 
     notation.add(row.spelling.replace(" ", "␣"))
+  }
+
+  for reading in shown.readings {
+    notation.add("; {reading.spelling.replace(" ", "␣")} = {reading.parts.join(" ")}")
   }
 
   notation

@@ -1,19 +1,49 @@
-// The outline: a language's letters in order, each followed by its variants.
+// The outline: a language's letters in order, each followed by its variants, and then its readings.
 import ./spellings { Spelling }
 
 // A variant belongs to the nearest letter above it. A letter and its variants are a *family*.
 pub data Row { spelling: Spelling, is_variant: Bool = false }
 
-pub type Outline { pub readonly rows: List<Row> = [] }
+// A spelling with no place of its own, which sorts as its parts. They name rows by their spellings,
+// and so follow them wherever they move.
+pub data Reading { spelling: Spelling, parts: List<Part> } where not parts.is_empty()
+
+// Parts are typed and saved with spaces between them, so they can't contain one.
+pub type Part = Spelling where not it.chars.any(char => char.is_space())
+
+// An *item* is a row or a reading. Items are numbered through the rows, and on through the
+// readings.
+pub type Outline { pub readonly rows: List<Row> = [], pub readonly readings: List<Reading> = [] }
   // Every variant has a letter to sort with.
   claim @rows.is_empty() or not @rows[0].is_variant
   // Nothing is listed twice.
-  claim every spelling: Text { times_listed(@rows, spelling) <= 1 }
+  claim every spelling: Text {
+    times_listed(@rows, spelling) + @readings.count(reading => reading.spelling == spelling) <= 1
+  }
+  // Every part of every reading is a listed letter or variant.
+  claim every reading in @readings {
+    every part in reading.parts { times_listed(@rows, part) == 1 }
+  }
 
 pub data AlreadyListed { spelling: Text }
 
+// Why a spelling can't be a part.
+pub type BadPart = unlisted(Text) | reading(Text)
+
+// A row can't be removed, since it's a part of this reading.
+pub data StillNeeded { reading: Reading }
+
 spec fn times_listed(rows: [Row], spelling: Str) -> Int {
   rows.count(row => row.spelling == spelling)
+}
+
+spec fn Outline.lists(self, spelling: Str) -> Bool {
+  @rows.any(row => row.spelling == spelling)
+    or @readings.any(reading => reading.spelling == spelling)
+}
+
+pub fn Reading.label(self) -> Text {
+  "{spellings.label(@spelling)} = {@parts.map(part => spellings.label(part)).join(" ")}"
 }
 
 pub fn Outline.new() -> Outline { Outline {} }
@@ -30,24 +60,81 @@ pub fn Outline.a_to_z() -> Outline {
   outline
 }
 
+pub fn Outline.item_count(self) -> Size { @rows.size + @readings.size }
+
+pub fn Outline.spelling_at(self, item: Size) -> Str {
+  require item < @item_count()
+
+  if item < @rows.size { @rows[item].spelling } else { @readings[item - @rows.size].spelling }
+}
+
+// Returns none unless the item is a reading.
+pub fn Outline.reading_at(self, item: Size) -> read Reading? { @readings.get(item - @rows.size) }
+
+fn Outline.has_row(self, spelling: Str) -> Bool { @rows.any(row => row.spelling == spelling) }
+
+fn Outline.has_reading(self, spelling: Str) -> Bool {
+  @readings.any(reading => reading.spelling == spelling)
+}
+
 pub fn Outline.insert(edit self, at: Size, take row: Row) {
   require at <= @rows.size, at > 0 or not row.is_variant
-  claim fails == (old @rows).any(listed => listed.spelling == row.spelling)
+  claim fails == (old self).lists(row.spelling)
   claim @rows == if fails { old @rows } else { (old @rows)[..at] + [row] + (old @rows)[at..] }
+  claim @readings == old @readings
 
-  if @rows.any(listed => listed.spelling == row.spelling) {
+  if @has_row(row.spelling) or @has_reading(row.spelling) {
     fail AlreadyListed { spelling: row.spelling }
   }
 
   @rows.insert(at, row)
 }
 
+pub fn Outline.add_reading(edit self, take reading: Reading) {
+  claim succeeds
+    == (not (old self).lists(reading.spelling)
+      and every part in reading.parts { times_listed(@rows, part) == 1 })
+  claim @readings == if fails { old @readings } else { old @readings + [reading] }
+  claim @rows == old @rows
+
+  if @has_row(reading.spelling) or @has_reading(reading.spelling) {
+    fail AlreadyListed { spelling: reading.spelling }
+  }
+
+  for part in reading.parts {
+    if @has_reading(part) { fail BadPart.reading(part) }
+    if not @has_row(part) { fail BadPart.unlisted(part) }
+  }
+
+  @readings.push(reading)
+}
+
+pub fn Outline.remove_reading(edit self, at: Size) {
+  require at < @readings.size
+  claim @readings == (old @readings)[..at] + (old @readings)[at + 1..] and @rows == old @rows
+
+  _ = @readings.remove(at)
+}
+
 // If a letter that has variants is removed, the first of them takes its place as the letter.
 pub fn Outline.remove(edit self, row: Size) {
   require row < @rows.size
-  claim every spelling: Text {
-    times_listed(@rows, spelling)
-      == if spelling == (old @rows)[row].spelling { 0 } else { times_listed(old @rows, spelling) }
+  claim fails == any reading in @readings {
+    any part in reading.parts { part == (old @rows)[row].spelling }
+  }
+
+  claim if fails { @rows == old @rows }
+  claim if succeeds {
+    every spelling: Text {
+      times_listed(@rows, spelling)
+        == if spelling == (old @rows)[row].spelling { 0 } else { times_listed(old @rows, spelling) }
+    }
+  }
+
+  claim @readings == old @readings
+
+  for reading in @readings {
+    if reading.parts.any(part => part == @rows[row].spelling) { fail StillNeeded { reading } }
   }
 
   removed = @rows.remove(row)
@@ -67,6 +154,8 @@ pub fn Outline.add_after(edit self, row: Size, added: [Spelling], as_variants: B
           + added.map(spelling => Row { spelling, is_variant: as_variants })
           + (old @rows)[result + 1 - added.size..]
   }
+
+  claim @readings == old @readings
 
   start = if @rows.is_empty() { 0 } else if as_variants { row + 1 } else { @family_end(row) }
   var longer = self
@@ -119,7 +208,7 @@ pub fn Outline.move(edit self, row: Size, how: Move) -> Size {
     times_listed(@rows, spelling) == times_listed(old @rows, spelling)
   }
 
-  claim @rows.size == old @rows.size
+  claim @rows.size == old @rows.size and @readings == old @readings
   claim result < @rows.size and @rows[result].spelling == (old @rows)[row].spelling
 
   match how {

@@ -1,4 +1,4 @@
-import ./notation { notation_of, outline_of }
+import ./notation { notation_of, outline_of, reading_of }
 
 expect notation_of(Outline.a_to_z()) == "a b c d e f g h i j k l m n o p q r s t u v w x y z"
 
@@ -51,4 +51,34 @@ test "a move that has nowhere to go does nothing" {
     ("e", Move.unnest),
   )
   expect moved("a/á e/é", spelling, how) == "a/á e/é"
+}
+
+test "a reading needs a new spelling, and parts that are letters or variants" {
+  var letters = outline_of("a/ä e s; ß = s s")
+  expect letters.add_reading(reading_of("ä = a e")) fails AlreadyListed { spelling: "ä" }
+  expect letters.add_reading(reading_of("ß = s")) fails AlreadyListed { spelling: "ß" }
+  expect letters.add_reading(reading_of("æ = a o")) fails BadPart.unlisted("o")
+  expect letters.add_reading(reading_of("æ = æ")) fails BadPart.unlisted("æ")
+  expect letters.add_reading(reading_of("sz = s ß")) fails BadPart.reading("ß")
+  letters.add_reading(reading_of("æ = ä e"))
+  expect notation_of(letters) == "a/ä e s; ß = s s; æ = ä e"
+}
+
+test "a reading's spelling can't be a letter or a variant too" {
+  var letters = outline_of("s; ß = s s")
+  row = Row { spelling: "ß", is_variant: each(false, true) }
+  expect letters.insert(1, row) fails AlreadyListed { spelling: "ß" }
+}
+
+test "a part stays until its last reading has gone, though its letter may go" {
+  var letters = outline_of("a/ä e; æ = ä e; ǽ = e ä")
+  letters.remove(0)
+  for spelling in ["æ", "ǽ"] {
+    letters.remove(0) catch e { expect e.reading.spelling == spelling }
+    expect letters.rows.size == 2
+    letters.remove_reading(0)
+  }
+
+  letters.remove(0)
+  expect notation_of(letters) == "e"
 }
