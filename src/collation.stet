@@ -1,13 +1,13 @@
 // The order that an outline gives to words.
 import unicode
 import ./outline { Outline }
-import ./splitting { Piece, Unit }
+import ./splitting { Unit }
 
-// A letter's place in the order, where lower comes first. For a listed spelling, it's the row.
+// A letter's place in the order, where lower comes first. For a letter or a variant, it's the row.
 // Unlisted characters follow the last row, in Unicode's order.
 pub type Rank = Size
 
-// A word's letters: `forms` as they're written, and `bases` with each variant replaced by the
+// A word's letters: `forms` as they're read, and `bases` with each variant replaced by the
 // letter that it's nested under.
 pub data SortKey { bases: List<Rank>, forms: List<Rank> } where bases.size == forms.size
 
@@ -15,28 +15,38 @@ pub data SortKey { bases: List<Rank>, forms: List<Rank> } where bases.size == fo
 // variants at a position, or nothing.
 pub type Difference = base(Size) | length | variant(Size) | tie
 
-// Whether a piece has any part in the order.
-spec fn counts(piece: Piece) -> Bool { not (piece.unit is :unlisted(char) and is_skipped(char)) }
-
-spec fn place(piece: Piece, row_count: Int) -> Int {
-  match piece.unit {
-    :listed(row) => row
-    :unlisted(char) => row_count + Int(char)
+// What a piece of a word counts as: its row, the rows of its parts, a place after all of the rows,
+// or nothing.
+spec fn places(letters: Outline, unit: Unit) -> List<Int> {
+  match unit {
+    :listed(item) => if letters.reading_at(item) is some(reading) {
+      reading.parts.map(part => place_of(letters, part))
+    } else {
+      [item]
+    }
+    :unlisted(char) => if is_skipped(char) { [] } else { [letters.rows.size + Int(char)] }
   }
 }
 
+// No rank is negative, so no key can meet its claim with a part that isn't listed.
+spec fn place_of(letters: Outline, part: Str) -> Int {
+  letters.rows.find_where(row => row.spelling == part) else -1
+}
+
 pub fn sort_key(letters: Outline, word: Str) -> SortKey {
-  // The key has every piece of the whole word that counts, in order, and nothing else.
-  claim result.forms == splitting.split(letters, word)
-    .filter(piece => counts(piece))
-    .map(piece => place(piece, letters.rows.size))
+  // The key has what each piece of the whole word counts as, in order, and nothing else.
+  claim result.forms
+    == splitting.split(letters, word).flat_map(piece => places(letters, piece.unit))
 
   claim every at, form in result.forms {
     result.bases[at] == if form < letters.rows.size { letters.base_of(form) } else { form }
   }
 
   pieces = splitting.split(letters, word)
-  forms = pieces.filter_map(piece => rank_of(letters, piece.unit))
+  var forms = List<Rank>()
+  forms.reserve(pieces.size)
+  for piece in pieces { add_ranks(edit forms, letters, piece.unit) }
+
   bases = forms.map(form => if form < letters.rows.size { letters.base_of(form) } else { form })
   SortKey { bases, forms }
 }
@@ -48,10 +58,16 @@ pub fn is_skipped(char: Char) -> Bool {
     or unicode.category(char) is :space_separator | :control
 }
 
-fn rank_of(letters: Outline, unit: Unit) -> Rank? {
+fn add_ranks(edit ranks: List<Rank>, letters: Outline, unit: Unit) {
+  claim ranks == old ranks + places(letters, unit)
+
   match unit {
-    :listed(row) => row
-    :unlisted(char) => if is_skipped(char) { none } else { letters.rows.size + Int(char) }
+    :listed(item) => if letters.reading_at(item) is some(reading) {
+      for part in reading.parts { ranks.push(letters.row_of(part)) }
+    } else {
+      ranks.push(item)
+    }
+    :unlisted(char) => if not is_skipped(char) { ranks.push(letters.rows.size + Int(char)) }
   }
 }
 

@@ -76,3 +76,18 @@ test "the letter ı changes how I is read, and no other character, whole or in p
 test "an I is ı under an accent that Unicode doesn't join to it" {
   expect sorted("h ı i", "i,I\u{331},h") == "h,I\u{331},i"
 }
+
+test "a reading ties with its parts, and a part that's a variant only breaks ties" {
+  words = "Massen,Maße,Masse"
+  expect sorted("a e m n s; ß = s s", words) == "Maße,Masse,Massen"
+  expect sorted("a e m n s; ß = s s", "Masse,Maße,MAẞE") == "Masse,Maße,MAẞE"
+  expect sorted("a e m n s/ś; ß = s ś", words) == "Masse,Maße,Massen"
+  expect sorted("a e m n s ś; ß = s ś", words) == "Masse,Massen,Maße"
+}
+
+test "parts are never split again, or joined to each other or to their neighbors" {
+  expect sorted("a c h k ch; q = c h; x = k c", "cha,xh,ha,qa") == "qa,ha,xh,cha"
+  expect sorted("c h k ch; x = k c", "kch,kk,xh") == "xh,kk,kch"
+  expect sorted("c h k ch; x = ch", "x,k") == "k,x"
+  expect sorted("s t z; ß = s s; ss = z", "ss,t,ß") == "ß,t,ss"
+}

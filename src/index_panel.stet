@@ -50,29 +50,44 @@ fn entry_row(app: App, entry: Entry) {
 
 fn rise_width(app: App) -> Size { "{app.index.size}".size + 1 }
 
-// Shows how a word is split, with the selected row and any unlisted letters picked out.
+const dot = Run { text: "·", style: Style { dim: true } }
+
+// Shows how a word is split, with the selected item and any unlisted letters picked out.
 fn split_runs(app: App, word: Str) -> List<Run> {
   var runs = List<Run>()
   for piece in splitting.split(app.outline, word) {
-    run = match piece.unit {
-      :listed(row) => Run {
-        text: spellings.label(app.outline.rows[row].spelling),
-        style: if row == app.selected {
-          Style { color: :cyan, bold: true, underline: true }
-        } else {
-          Style {}
-        },
-      }
+    shown: List<Run> = match piece.unit {
+      :listed(item) => item_runs(app, item)
       :unlisted(char) if collation.is_skipped(char) => continue
-      :unlisted(char) => Run {
-        text: "{spellings.label("{char}")}?",
-        style: Style { color: :yellow, bold: true },
-      }
+      :unlisted(char) => [
+        Run { text: "{spellings.label("{char}")}?", style: Style { color: :yellow, bold: true } },
+      ]
     }
 
-    if not runs.is_empty() { runs.push(Run { text: "·", style: Style { dim: true } }) }
-    runs.push(run)
+    if not runs.is_empty() { runs.push(dot) }
+    runs.append(shown)
   }
 
   runs
+}
+
+fn item_runs(app: App, item: Size) -> List<Run> {
+  is_selected = item == app.selected
+  reading = app.outline.reading_at(item)
+    else return [listed_run(app.outline.spelling_at(item), is_selected)]
+
+  var runs: List<Run> = [listed_run("(", is_selected)]
+  for at, part in reading.parts {
+    if at > 0 { runs.push(dot) }
+    runs.push(listed_run(part, is_selected or app.outline.row_of(part) == app.selected))
+  }
+
+  runs + [listed_run(")", is_selected)]
+}
+
+fn listed_run(text: Str, is_selected: Bool) -> Run {
+  Run {
+    text: spellings.label(text),
+    style: if is_selected { Style { color: :cyan, bold: true, underline: true } } else { Style {} },
+  }
 }

@@ -71,6 +71,13 @@ pub fn Outline.spelling_at(self, item: Size) -> Str {
 // Returns none unless the item is a reading.
 pub fn Outline.reading_at(self, item: Size) -> read Reading? { @readings.get(item - @rows.size) }
 
+// Returns the row that a part names.
+pub fn Outline.row_of(self, part: Str) -> Size {
+  claim result < @rows.size and @rows[result].spelling == part
+
+  @rows.find_where(row => row.spelling == part) else panic("every part is listed")
+}
+
 fn Outline.has_row(self, spelling: Str) -> Bool { @rows.any(row => row.spelling == spelling) }
 
 fn Outline.has_reading(self, spelling: Str) -> Bool {

@@ -4,7 +4,7 @@ import random
 import extra/term_ui as ui
 import ./app { App, Lists }
 import ./index_panel
-import ./outline { Move, Outline, Row }
+import ./outline { Move, Outline, Part, Reading, Row }
 import ./trusted { Pair }
 import ./word_list { Word, WordList }
 
@@ -46,7 +46,7 @@ const skipped = "'\u{2019}\u{2018} \u{a0}\u{202f}"
 // Positions in `keystrokes`.
 type Name = List<Int>
 
-// A piece of a name that counts in its order.
+// A piece of a name that counts in its order, or one of that piece's parts.
 type Letter { shown: Text, base: Int, form: Int }
 
 fn typed(name: Name) -> Text { name.map(at => copy keystrokes[at].0).join("") }
@@ -59,9 +59,13 @@ fn in_small_letters(rows: [Row], name: Name) -> List<Char> {
   })
 }
 
-fn fits(rows: [Row], spelling: [Char], part: [Char]) -> Bool {
+fn all_spellings(letters: Outline) -> List<Text> {
+  letters.rows.map(row => "{row.spelling}") + letters.readings.map(reading => "{reading.spelling}")
+}
+
+fn fits(listed: [Text], spelling: [Char], part: [Char]) -> Bool {
   spelling.size == part.size and every at, char in part {
-    is_listed = rows.any(row => row.spelling.contains("{char}"))
+    is_listed = listed.any(other => other.contains("{char}"))
     spelling[at] == char
       or (not is_listed and also_matches.any(((plain, others)) => {
         spelling[at] == plain and others.chars.has(char)
@@ -69,21 +73,34 @@ fn fits(rows: [Row], spelling: [Char], part: [Char]) -> Bool {
   }
 }
 
-fn split_name(rows: [Row], rest: [Char]) -> List<Letter> {
+fn listed_letter(rows: [Row], spelling: Str) -> Letter {
+  form = rows.find_where(row => row.spelling == spelling) else panic("not listed")
+  base = rows[..form + 1].find_last_where(row => not row.is_variant) else panic("no letter")
+  shown = spelling.replace(" ", "␣").replace("\u{a0}", "[U+00A0]").replace("\u{202f}", "[U+202F]")
+  Letter { shown, base, form }
+}
+
+fn read_as(letters: Outline, spelling: Str) -> List<Letter> {
+  reading = letters.readings.first_where(other => other.spelling == spelling)
+    else return [listed_letter(letters.rows, spelling)]
+  var parts = reading.parts.map(part => listed_letter(letters.rows, part))
+  parts[0].shown.insert(0, "(")
+  parts[parts.size - 1].shown.add(")")
+  parts
+}
+
+fn split_name(letters: Outline, rest: [Char]) -> List<Letter> {
   first = rest.first() else return []
+  listed = all_spellings(letters)
   for size in reverse 1..=rest.size {
-    form = rows.find_where(row => fits(rows, row.spelling.char_list(), rest[..size])) else continue
-    base = rows[..form + 1].find_last_where(row => not row.is_variant) else panic("no letter")
-    shown = rows[form].spelling
-      .replace(" ", "␣")
-      .replace("\u{a0}", "[U+00A0]")
-      .replace("\u{202f}", "[U+202F]")
-    return [Letter { shown, base, form }] + split_name(rows, rest[size..])
+    found =
+      listed.first_where(spelling => fits(listed, spelling.char_list(), rest[..size])) else continue
+    return read_as(letters, found) + split_name(letters, rest[size..])
   }
 
-  if skipped.chars.has(first) { return split_name(rows, rest[1..]) }
+  if skipped.chars.has(first) { return split_name(letters, rest[1..]) }
   last = 1000 + Int(first)
-  [Letter { shown: "{first}?", base: last, form: last }] + split_name(rows, rest[1..])
+  [Letter { shown: "{first}?", base: last, form: last }] + split_name(letters, rest[1..])
 }
 
 fn key(letters: [Letter]) -> (List<Int>, List<Int>) {
@@ -143,11 +160,18 @@ fn make(edit app: App, change: Edit, edit rng: random.Rng) {
   }
 }
 
-fn draw_outline(edit rng: random.Rng) -> Outline {
+fn draw_outline(edit rng: random.Rng, has_readings: Bool) -> Outline {
   var shuffled = copy listable, letters = Outline.new()
   rng.shuffle(edit shuffled)
   for at, spelling in shuffled[..rng.below(shuffled.size + 1)] {
     letters.insert(at, Row { spelling, is_variant: at > 0 and rng.below(3) == 0 })
+  }
+
+  usable = letters.rows.filter_map(row => Part.of(copy row.spelling))
+  if not has_readings or usable.is_empty() { return letters }
+  for spelling in shuffled[letters.rows.size..].first_items(1 + rng.below(6)) {
+    parts = List.filled_by(1 + rng.below(3), _ => copy usable[rng.below(usable.size)])
+    letters.add_reading(Reading { spelling, parts })
   }
 
   letters
@@ -155,6 +179,7 @@ fn draw_outline(edit rng: random.Rng) -> Outline {
 
 test "however names are typed, they're read as the outline of the moment says" (
   seed: u32,
+  has_readings: Bool,
   changes: Edits,
 ) {
   var rng = random.new(seed)
@@ -163,11 +188,10 @@ test "however names are typed, they're read as the outline of the moment says" (
   })
 
   words = WordList { words: names.map(name => Word { text: typed(name), line: 1 }) }
-  var app = App.new(draw_outline(edit rng), Lists { sample: words, trusted: [words] })
+  var app = App.new(draw_outline(edit rng, has_readings), Lists { sample: words, trusted: [words] })
   for made in 0..=changes.size {
     if made > 0 { make(edit app, changes[made - 1], edit rng) }
-    splits =
-      names.map(name => split_name(app.outline.rows, in_small_letters(app.outline.rows, name)))
+    splits = names.map(name => split_name(app.outline, in_small_letters(app.outline.rows, name)))
     check_index(app, names, splits)
     check_findings(app, splits)
   }

@@ -1,49 +1,52 @@
-// Splits a word into the letters that the outline lists.
+// Splits a word into the spellings that the outline lists, which include its readings.
 import unicode
 import ./outline { Outline, Row }
 import ./spellings
 
-// A listed spelling with its row in the outline, or a character at which none begins.
+// A listed spelling with its item in the outline, or a character at which none begins.
 pub type Unit = listed(Size) | unlisted(Char)
 
 // A unit, and the characters of the folded word that it covers.
 pub data Piece { unit: Unit, start: Size, end: Size }
 
 // Whether a spelling's character matches one that was typed in a word.
-spec fn matches(rows: [Row], listed: Char, typed: Char) -> Bool {
+spec fn matches(letters: Outline, listed: Char, typed: Char) -> Bool {
   is_alike = (listed == '\'' and typed is '\u{2019}' | '\u{2018}' | '\u{2bc}' | '\u{2bb}')
     or (listed == ' ' and typed is '\u{a0}' | '\u{202f}')
-  listed == typed or (is_alike and every row in rows { not row.spelling.char_list().has(typed) })
+  listed == typed
+    or (is_alike and every item in 0..letters.item_count() {
+      not letters.spelling_at(item).char_list().has(typed)
+    })
 }
 
 // Whether a spelling matches the word, from `start` on.
-spec fn matches_at(rows: [Row], word: [Char], start: Int, spelling: [Char]) -> Bool {
+spec fn matches_at(letters: Outline, word: [Char], start: Int, spelling: [Char]) -> Bool {
   0 <= start <= word.size - spelling.size
-    and every at, char in spelling { matches(rows, char, word[start + at]) }
+    and every at, char in spelling { matches(letters, char, word[start + at]) }
 }
 
 // Whether this piece is the longest listed spelling at its place, or else just the next character.
-spec fn is_longest(piece: Piece, rows: [Row], word: [Char]) -> Bool {
+spec fn is_longest(piece: Piece, letters: Outline, word: [Char]) -> Bool {
   piece.start < piece.end <= word.size and match piece.unit {
-    :listed(at) => at < rows.size
-      and matches_at(rows, word, piece.start, rows[at].spelling.char_list())
-      and piece.end == piece.start + rows[at].spelling.char_list().size
-      and every row in rows {
-        if matches_at(rows, word, piece.start, row.spelling.char_list()) {
-          row.spelling.char_list().size <= piece.end - piece.start
+    :listed(at) => at < letters.item_count()
+      and matches_at(letters, word, piece.start, letters.spelling_at(at).char_list())
+      and piece.end == piece.start + letters.spelling_at(at).char_list().size
+      and every item in 0..letters.item_count() {
+        if matches_at(letters, word, piece.start, letters.spelling_at(item).char_list()) {
+          letters.spelling_at(item).char_list().size <= piece.end - piece.start
         }
       }
     :unlisted(char) => char == word[piece.start]
       and piece.end == piece.start + 1
-      and every row in rows {
-        not matches_at(rows, word, piece.start, row.spelling.char_list())
+      and every item in 0..letters.item_count() {
+        not matches_at(letters, word, piece.start, letters.spelling_at(item).char_list())
       }
   }
 }
 
 pub fn split(letters: Outline, typed: Str) -> List<Piece> {
   claim every piece in result {
-    is_longest(piece, letters.rows, fold_word(letters.rows, typed).char_list())
+    is_longest(piece, letters, fold_word(letters.rows, typed).char_list())
   }
 
   // The pieces cover the whole word, with no gap or overlap.
@@ -55,10 +58,10 @@ pub fn split(letters: Outline, typed: Str) -> List<Piece> {
     == if result.is_empty() { 0 } else { result[result.size - 1].end }
 
   word = fold_word(letters.rows, typed).char_list()
-  plain = word.map(char => listed_form(letters.rows, char))
+  plain = word.map(char => listed_form(letters, char))
   var pieces = List<Piece>(), start: Size = 0
   while start < word.size {
-    piece = piece_at(letters.rows, word, plain, start)
+    piece = piece_at(letters, word, plain, start)
     pieces.push(piece)
     start = piece.end
   }
@@ -77,13 +80,19 @@ fn fold_word(rows: [Row], word: Str) -> Text {
 }
 
 // Returns the one character that a listed spelling can match this one with.
-fn listed_form(rows: [Row], typed: Char) -> Char {
-  claim every row in rows {
-    every listed in row.spelling.char_list() { matches(rows, listed, typed) == (listed == result) }
+fn listed_form(letters: Outline, typed: Char) -> Char {
+  claim every item in 0..letters.item_count() {
+    every listed in letters.spelling_at(item).char_list() {
+      matches(letters, listed, typed) == (listed == result)
+    }
   }
 
   plain = plain_form(typed) else return typed
-  if rows.any(row => row.spelling.chars.any(char => char == typed)) { typed } else { plain }
+  for item in 0..letters.item_count() {
+    if letters.spelling_at(item).chars.any(char => char == typed) { return typed }
+  }
+
+  plain
 }
 
 table plain_form(typed: Char) -> Char? {
@@ -93,46 +102,46 @@ table plain_form(typed: Char) -> Char? {
 }
 
 // Spellings are looked for in `plain`, but a character that none takes is kept as it's in `word`.
-fn piece_at(rows: [Row], word: [Char], plain: [Char], start: Size) -> Piece {
+fn piece_at(letters: Outline, word: [Char], plain: [Char], start: Size) -> Piece {
   require start < word.size
-  proved require plain == word.map(char => listed_form(rows, char))
-  claim result.start == start and is_longest(result, rows, word)
+  proved require plain == word.map(char => listed_form(letters, char))
+  claim result.start == start and is_longest(result, letters, word)
 
-  if longest_row(rows, plain, start) is some((row, end)) {
-    return Piece { unit: :listed(row), start, end }
+  if longest_item(letters, plain, start) is some((item, end)) {
+    return Piece { unit: :listed(item), start, end }
   }
 
   Piece { unit: :unlisted(word[start]), start, end: start + 1 }
 }
 
-// Returns the row of the longest spelling that the word has at `start`, and where that ends.
-fn longest_row(rows: [Row], word: [Char], start: Size) -> (Size, Size)? {
+// Returns the item of the longest spelling that the word has at `start`, and where that ends.
+fn longest_item(letters: Outline, word: [Char], start: Size) -> (Size, Size)? {
   require start < word.size
   claim if result is some((at, end)) {
-    at < rows.size
+    at < letters.item_count()
       and start < end
-      and word[start..].starts_with(rows[at].spelling.char_list())
-      and end == start + rows[at].spelling.char_list().size
+      and word[start..].starts_with(letters.spelling_at(at).char_list())
+      and end == start + letters.spelling_at(at).char_list().size
   }
 
-  claim every row in rows {
-    if word[start..].starts_with(row.spelling.char_list()) {
-      result is some((_, end)) and start + row.spelling.char_list().size <= end
+  claim every item in 0..letters.item_count() {
+    if word[start..].starts_with(letters.spelling_at(item).char_list()) {
+      result is some((_, end)) and start + letters.spelling_at(item).char_list().size <= end
     }
   }
 
   var best: Size? = none, best_end = start
-  for at, row in rows {
+  for at in 0..letters.item_count() {
     invariant if best is some(found) {
       found < at
         and start < best_end
-        and word[start..].starts_with(rows[found].spelling.char_list())
-        and best_end == start + rows[found].spelling.char_list().size
+        and word[start..].starts_with(letters.spelling_at(found).char_list())
+        and best_end == start + letters.spelling_at(found).char_list().size
     } else {
       best_end == start
     }
 
-    if end_of(row.spelling, word, start) is some(end) and end > best_end {
+    if end_of(letters.spelling_at(at), word, start) is some(end) and end > best_end {
       (best, best_end) = (at, end)
     }
   }

@@ -5,7 +5,7 @@ fn dotted(notation: Str, word: Str) -> Text {
   letters = outline_of(notation)
   split(letters, word)
     .map(piece => match piece.unit {
-      :listed(row) => "{letters.rows[row].spelling}"
+      :listed(item) => "{letters.spelling_at(item)}"
       :unlisted(char) => "[{char}]"
     })
     .join(".")
@@ -50,3 +50,15 @@ test "the longest letter is taken, however its apostrophes and spaces were typed
   expect dotted("␣ ' t 't␣", "’t\u{a0}'t\u{202f}\u{a0}t") == "'t .'t . .t"
   expect dotted("' c c' c'h c'' h", "c’hc‘\u{2bb}c\u{2bc}") == "c'h.c''.c'"
 }
+
+test "a reading is matched like any other spelling" {
+  expect dotted("a b c abc; ab = b; bca = a", "abcabbca") == "abc.ab.bca"
+  expect dotted("a l ll n g; lang = l a n g", "llang") == "ll.a.n.g"
+  expect dotted("n ng g'; ng' = n g'; n␣g = ng", "ng’n\u{a0}g") == "ng'.n g"
+}
+
+test "an apostrophe that's in a reading's spelling matches only itself, in every word" {
+  expect dotted("o o'; x’ = o", "o’o‘x’x'") == "o.[’].o'.x’.[x].[']"
+}
+
+test "I isn't ı if that's only a reading" { expect dotted("i; ı = i", "Iı") == "i.ı" }
