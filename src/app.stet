@@ -20,7 +20,7 @@ pub type Dialog =
 // What the editor is told about the last thing that they did.
 pub type Notice = blank | done(Text) | warning(Text)
 
-// An outline to go back or forward to, and the row that was selected in it.
+// An outline to go back or forward to, and the item that was selected in it.
 type Snapshot { outline: Frozen<Outline>, selected: Size }
 
 // The interface copies this for each key, so the parts that can be large are Frozen.
@@ -125,11 +125,13 @@ fn App.set_inputs(
   @selected_finding = 0
 }
 
-pub fn App.select(edit self, row: Size) {
-  require row < @outline.rows.size or row == 0
+pub fn App.select(edit self, item: Size) {
+  require item < @outline.item_count() or item == 0
 
-  @selected = row
+  @selected = item
 }
+
+fn App.is_on_reading(self) -> Bool { @outline.reading_at(@selected) is not none }
 
 pub fn App.select_finding(edit self, at: Size) {
   require at < @findings.size
@@ -138,7 +140,7 @@ pub fn App.select_finding(edit self, at: Size) {
 }
 
 pub fn App.move(edit self, how: Move) {
-  if @outline.rows.is_empty() { return }
+  if @outline.rows.is_empty() or @is_on_reading() { return }
   var letters = @outline
   row = letters.move(@selected, how)
   @change(letters, row)
@@ -147,12 +149,16 @@ pub fn App.move(edit self, how: Move) {
 pub fn App.remove(edit self) {
   if @outline.rows.is_empty() { return }
   var letters = @outline
-  letters.remove(@selected) catch e {
-    spelling = spellings.label(@outline.spelling_at(@selected))
-    return @warn("{spelling} can't be deleted, since it's a part of {e.reading.label()}")
+  if @is_on_reading() {
+    letters.remove_reading(@selected - letters.rows.size)
+  } else {
+    letters.remove(@selected) catch e {
+      spelling = spellings.label(@outline.spelling_at(@selected))
+      return @warn("{spelling} can't be deleted, since the reading {e.reading.label()} needs it.")
+    }
   }
 
-  was_last = @selected == letters.rows.size
+  was_last = @selected == letters.item_count()
   @change(letters, if was_last and @selected > 0 { @selected - 1 } else { @selected })
 }
 
@@ -162,8 +168,14 @@ pub fn App.open(edit self, dialog: Dialog) {
   @typed.clear()
 }
 
+pub fn App.ask_for_variants(edit self) {
+  if @is_on_reading() { @warn("A reading can't have variants.") } else { @open(:add_variants) }
+}
+
 // Adds what was typed into the dialog. If that's refused, the dialog stays open and says why.
 pub fn App.add_typed(edit self, as_variants: Bool) {
+  require not (as_variants and @is_on_reading())
+
   if @typed.is_empty() { return @open(:closed) }
   if as_variants and @outline.rows.is_empty() {
     return @warn("Add a letter to nest it under first.")
@@ -171,7 +183,8 @@ pub fn App.add_typed(edit self, as_variants: Bool) {
 
   added = typed_spellings(@typed) else return @warn("A letter can't have a control character.")
   var letters = @outline
-  row = letters.add_after(@selected, added, as_variants) catch e {
+  after = if @is_on_reading() { letters.rows.size - 1 } else { @selected }
+  row = letters.add_after(after, added, as_variants) catch e {
     return @warn("{spellings.label(e.spelling)} would be listed twice.")
   }
 

@@ -1,4 +1,5 @@
 // The panel in which the editor arranges the letters.
+import unicode
 import extra/term_ui as ui
 import extra/tui { Run, Style }
 import ./app { App }
@@ -6,21 +7,29 @@ import ./findings_panel
 import ./outline { Outline }
 import ./spellings
 
+const panel_width = 20
+
+// The panel's borders and a reading's margin take the other columns.
+const reading_width = panel_width - 4
+
 pub fn show(edit app: App) {
-  ui.panel("Outline", width: :fixed(20), height: :fill, () => {
-    selected = ui.list("outline", app.outline.rows.size, app.selected, row => {
-      ui.styled_text(
-        [findings_panel.mark_run(app.marks[row])] + row_runs(app.outline, row),
-        wraps: false,
-      )
+  ui.panel("Outline", width: :fixed(panel_width), height: :fill, () => {
+    selected = ui.list("outline", app.outline.item_count(), app.selected, item => {
+      ui.styled_text(item_runs(app, item), wraps: false)
     })
 
     app.select(selected)
     move_keys(edit app)
     if ui.is_pressed(:char('a'), help: "add") { app.open(:add_letters) }
-    if ui.is_pressed(:char('v')) { app.open(:add_variants) }
+    if ui.is_pressed(:char('v')) { app.ask_for_variants() }
     if ui.is_pressed(:char('d')) or ui.is_pressed(:delete) { app.remove() }
   })
+}
+
+// Shows the selected reading across the whole screen, if the panel cuts it off.
+pub fn show_long_reading(app: App) {
+  label = app.outline.reading_at(app.selected)?.label() else return
+  if unicode.display_width(label) > reading_width { ui.text(label, style: Style { color: :cyan }) }
 }
 
 // Some terminals don't report Shift with an arrow, so K and J move a row too.
@@ -32,6 +41,11 @@ fn move_keys(edit app: App) {
 
   if ui.is_pressed(:right, help: "nest") { app.move(:nest) }
   if ui.is_pressed(:left) { app.move(:unnest) }
+}
+
+fn item_runs(app: App, item: Size) -> List<Run> {
+  if app.outline.reading_at(item) is some(reading) { return [Run { text: "  {reading.label()}" }] }
+  [findings_panel.mark_run(app.marks[item])] + row_runs(app.outline, item)
 }
 
 fn row_runs(letters: Outline, at: Size) -> List<Run> {

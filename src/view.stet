@@ -28,6 +28,7 @@ pub fn show(edit app: App, paths: Paths) {
     results(edit app)
   })
 
+  outline_panel.show_long_reading(app)
   shortcuts(edit app, paths)
   status_line(app)
   dialogs.show(edit app, paths)

@@ -14,6 +14,8 @@ with Fs, Disk, FileInfo, FileControl = FakeDisk.new()
 const down = "\x1b[B"
 const right = "\x1b[C"
 const left = "\x1b[D"
+const up = "\x1b[A"
+const to_end = "\x1b[F"
 const shift_up = "\x1b[1;2A"
 const shift_down = "\x1b[1;2B"
 
@@ -69,6 +71,8 @@ test "if one spelling is refused, none is added and the dialog says why" {
   (notation, keys, reason) = each(
     ("a b", "ach B\r", "b would be listed twice"),
     ("a b", "ach ch\r", "ch would be listed twice"),
+    ("s; ß = s s", "aß\r", "ß would be listed twice"),
+    ("s; ß = s s", "vß\r", "ß would be listed twice"),
     ("", "vá\r", "Add a letter to nest it under first"),
   )
   var app = App.new(outline_of(notation))
@@ -398,6 +402,78 @@ test "a variant is pointed out if nesting it may be what's wrong" {
   expect screen.contains("Unnest the variant") and not screen.contains("count as one")
 }
 
+const q_and_x = "a c h k ch; q = c h; x = k c"
+
+test "readings follow the letters, unnumbered, in the order added" {
+  var app = App.new(outline_of("a/ä s; ß = s s; aa = ä"))
+  lines = press(edit app, "").lines().map(line => copy line)
+  expect lines[4].contains("2 s")
+  expect lines[5].starts_with("│  ß = s s ") and lines[6].starts_with("│  aa = ä ")
+}
+
+test "the index shows a reading's parts, which sort wherever they now are" {
+  var app = with_sample(q_and_x, "cha\nxh\nha\nqa")
+  screen = press(edit app, "")
+  expect index_names(app) == "qa,ha,xh,cha"
+  expect has_line(screen, ["qa", " (c·h)·a "]) and has_line(screen, ["xh", " (k·c)·h "])
+  _ = press(edit app, "{down}J")
+  expect index_names(app) == "ha,qa,xh,cha"
+}
+
+test "in Uzbek, a reading parts n from g', with any apostrophe" {
+  var app = with_sample("{uzbek}; ng' = n g'", "Qo'qon\nQo\u{2bb}ng\u{2bb}irot\nQo'ng'irot")
+  expect press(edit app, "").count(" q·o'·(n·g')·i·r·o·t ") == 2
+  expect index_names(app) == "Qo\u{2bb}ng\u{2bb}irot,Qo'ng'irot,Qo'qon"
+}
+
+test "a reading doesn't move or nest, and no row moves in among them" {
+  keys = each("K", "J", left, right)
+  expect arranged(q_and_x, "{to_end}{each("", up)}{keys}") == q_and_x
+  expect arranged(q_and_x, "{down.repeat(4)}J") == q_and_x
+  expect arranged("s/ś; ß = s s", "{down}J") == "s/ś; ß = s s"
+}
+
+test "a part can't be deleted until its reading is, and the refusal isn't a step to undo" {
+  var app = App.new(outline_of(q_and_x))
+  moved = "a h c k ch; q = c h; x = k c"
+  expect press(edit app, "{down}J{down}d").contains("k can't be deleted, since the reading x = k c")
+  expect notation_of(app.outline) == moved
+  expect arranged(q_and_x, "{down}J{down}du") == q_and_x
+
+  _ = press(edit app, "{to_end}d{up}{up}d")
+  expect notation_of(app.outline) == "a h c ch; q = c h"
+  _ = press(edit app, "uu")
+  expect notation_of(app.outline) == moved
+}
+
+test "on a reading, a adds after the last family, and v is refused" {
+  expect arranged("a s/ś; ß = s s; æ = a", "{to_end}at u\r") == "a s/ś t u; ß = s s; æ = a"
+  var app = App.new(outline_of(q_and_x))
+  expect press(edit app, "{to_end}v").contains("A reading can't have variants")
+  expect app.dialog is :closed and not app.has_unsaved_changes()
+}
+
+test "the selected reading is picked out in the index, and so is a selected part" {
+  (keys, expected) = each((to_end, "(kc)"), ("{to_end}{up}", "(ch)"), (down, "ccc"))
+  var app = with_sample(q_and_x, "qa\nxh\nca"), session = ui.Session.new((80, 24))
+  session.send_keys(keys)
+  frame = session.render((edit provider) => with ui.View = edit provider {
+    show(edit app, Paths { table: "order.csv" })
+  })
+
+  picked = frame.runs().flat_map(line => line.filter(run => run.style.underline))
+  expect picked.map(run => copy run.text).join("") == expected
+}
+
+test "all of a long reading can be seen at 80 by 24 while it's selected" {
+  spelling = "ŵ".repeat(each(1, 2, 20, 58, 200))
+  reading = "{spelling} ={" ñ".repeat(each(1, 6, 7, 58, 500))} z"
+  var app = App.new(outline_of("{notation_of(Outline.a_to_z())} ñ; {reading}"))
+  screen = press(edit app, to_end)
+  expect screen.words().list().join("").contains(reading.replace(" ", ""))
+  expect screen.contains("all keys")
+}
+
 test "? lists the keys until it's pressed again" {
   var app = App.new(outline_of("a"))
   expect press(edit app, "?").contains("undo, redo")
@@ -411,7 +487,7 @@ type Extent = Int where 1 <= it <= 100
 const key_choices: List<Text> = [
   "J",
   "K",
-  "\x1b[A",
+  up,
   down,
   left,
   right,
@@ -431,7 +507,7 @@ const key_choices: List<Text> = [
   "g",
   "s",
   "?",
-  "\x1b[F",
+  to_end,
   "\x1b[6~",
 ]
 
