@@ -251,6 +251,47 @@ test "after SIGTERM, unsaved work is printed and the table is left alone" with s
   })
 }
 
+const before_the_last_reading =
+  "position,variant,spelling,sorts_as\n1,0,a,\n1,1,ä,\n2,0,e,\n3,0,s,\n,,ß,s s\n"
+
+const two_readings = "{before_the_last_reading},,æ,a e\n"
+const to_end = "\x1b[F"
+
+test "a table opens with its readings, and has three columns once they're deleted" with scenarios {
+  scenarios.run(main, autostart: false, () => {
+    write_file("order.csv", two_readings)
+    workshop = start()
+    press(workshop, "", "æ = a e")
+    press(workshop, "{to_end}dd", "unsaved changes")
+    press(workshop, "s", "Saved")
+    expect read_file("order.csv") == "position,variant,spelling\n1,0,a\n1,1,ä\n2,0,e\n3,0,s\n"
+  })
+}
+
+test "a save asks if someone else has changed only a reading" with scenarios {
+  scenarios.run(main, autostart: false, () => {
+    write_file("order.csv", two_readings)
+    workshop = start()
+    theirs = "{before_the_last_reading},,æ,ä e\n"
+    write_file("order.csv", theirs)
+    press(workshop, "s", "Replace the table?")
+    expect read_file("order.csv") == theirs
+  })
+}
+
+test "the table that's printed after SIGTERM has its readings" with scenarios {
+  scenarios.run(main, autostart: false, () => {
+    write_file("order.csv", two_readings)
+    workshop = start()
+    press(workshop, "{to_end}d", "unsaved changes")
+    workshop.signal(:term)
+    _ = workshop.wait_for_exit(10s)
+    printed = workshop.terminal_output().replace("\r\n", "\n")
+    expect printed.contains(before_the_last_reading) and not printed.contains(",,æ")
+    expect read_file("order.csv") == two_readings
+  })
+}
+
 test "a second Ctrl-C closes the question, and loses nothing" with scenarios {
   scenarios.run(main, autostart: false, () => {
     write_file("order.csv", a_b)

@@ -1,4 +1,5 @@
 import ./notation { notation_of, outline_of }
+import ./outline { Part }
 
 const heading = "position,variant,spelling\n"
 
@@ -68,6 +69,68 @@ test "a spelling of any one or two ASCII characters is saved as it is" {
   for typed in ["{first}"] + List.filled_by(95, at => "{first}{Char(u8(32 + at))}") {
     spelling = spellings.parse(typed) else panic("it's printable")
     letters.insert(letters.rows.size, Row { spelling }) catch outline.AlreadyListed(_) { continue }
+  }
+
+  expect decode(encode(letters)) == letters
+}
+
+const four_columns = "position,variant,spelling,sorts_as\n1,0,a,\n1,1,ä,\n2,0,e,\n3,0,s,\n"
+
+test "readings are saved last, with their parts in a fourth column" {
+  letters = outline_of("a/ä e s; ß = s s; æ = a e")
+  expect encode(letters) == "{four_columns},,ß,s s\n,,æ,a e\n"
+  expect decode(encode(letters)) == letters
+}
+
+test "four columns with no readings are accepted, and saved as three" {
+  expect encode(decode(four_columns)) == "{heading}1,0,a\n1,1,ä\n2,0,e\n3,0,s\n"
+}
+
+expect notation_of(decode("{four_columns},,Æ,A\u{308} E\r\n")) == "a/ä e s; æ = ä e"
+
+test "a row that breaks the rules for readings is refused, with its line" {
+  (row, fault) = each(
+    (",,æ,a o", Fault.unlisted_part),
+    (",,æ,ß", Fault.unlisted_part),
+    (",,æ,æ", Fault.unlisted_part),
+    (",,æ,", Fault.bad_parts),
+    (",,æ,a  e", Fault.bad_parts),
+    (",,æ, a", Fault.bad_parts),
+    (",,æ,a ", Fault.bad_parts),
+    (",,æ,a\te", Fault.bad_parts),
+    (",,æ,a\u{a0}e", Fault.bad_parts),
+    ("4,0,æ,a e", Fault.numbered_reading),
+    ("4,,æ,a e", Fault.numbered_reading),
+    (",0,æ,a e", Fault.numbered_reading),
+    ("4,0,z,", Fault.after_reading),
+    ("3,1,z,", Fault.after_reading),
+    (",,ß,s", Fault.repeated),
+    (",,Ä,a e", Fault.repeated),
+    (",,,a e", Fault.bad_spelling),
+    (",,æ", Fault.cell_count_of_four),
+    (",,æ,a,e", Fault.cell_count_of_four),
+  )
+  _ = decode("{four_columns},,ß,s s\n{row}\n") catch e {
+    expect e == Invalid { line: 7, fault }
+    return
+  }
+
+  panic("it was accepted")
+}
+
+expect decode("{heading}1,0,s\n,,ß,s s\n") fails Invalid { line: 3, fault: :cell_count }
+
+test "a saved table opens with the same readings" (readings: List<(Text, List<Text>)>) {
+  var letters = Outline.new()
+  for (typed, typed_parts) in readings + [(" y ", [",", "\"", "\u{301}"]), ("=", ["#", "'"])] {
+    spelling = spellings.parse(typed) else continue
+    parts = typed_parts.filter_map(part => Part.of(try spellings.parse(part)))
+    if parts.is_empty() { continue }
+    for part in parts {
+      letters.insert(0, Row { spelling: part }) catch _ { continue }
+    }
+
+    letters.add_reading(Reading { spelling, parts }) catch _ { continue }
   }
 
   expect decode(encode(letters)) == letters

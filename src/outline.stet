@@ -42,6 +42,14 @@ spec fn Outline.lists(self, spelling: Str) -> Bool {
     or @readings.any(reading => reading.spelling == spelling)
 }
 
+// Returns none if there are no parts, or one of them couldn't be a part in any outline.
+pub fn Reading.parse(take spelling: Spelling, typed_parts: [Str]) -> Reading? {
+  if typed_parts.is_empty() { return none }
+  var parts = List<Part>()
+  for typed in typed_parts { parts.push(try Part.of(try spellings.parse(typed))) }
+  Reading { spelling, parts }
+}
+
 pub fn Reading.label(self) -> Text {
   "{spellings.label(@spelling)} = {@parts.map(part => spellings.label(part)).join(" ")}"
 }
