@@ -1,7 +1,7 @@
 // The state of the workshop, and what the editor can do to it. It knows nothing about the screen.
 import unicode
 import ./index
-import ./outline { Move, Outline }
+import ./outline { Move, Outline, Reading }
 import ./spellings { Spelling }
 import ./trusted { Finding, Mark }
 import ./word_list { WordList }
@@ -12,6 +12,7 @@ pub type Dialog =
   | closed
   | add_letters
   | add_variants
+  | add_reading
   | details
   | help
   | confirm_quit
@@ -184,11 +185,33 @@ pub fn App.add_typed(edit self, as_variants: Bool) {
   added = typed_spellings(@typed) else return @warn("A letter can't have a control character.")
   var letters = @outline
   after = if @is_on_reading() { letters.rows.size - 1 } else { @selected }
-  row = letters.add_after(after, added, as_variants) catch e {
-    return @warn("{spellings.label(e.spelling)} would be listed twice.")
-  }
+  row = letters.add_after(after, added, as_variants) catch e { return @warn(e.message()) }
 
   @change(letters, row)
+  @open(:closed)
+}
+
+// Adds the reading that was typed. If it's refused, the dialog stays open and says why.
+pub fn App.add_typed_reading(edit self) {
+  if @typed.is_empty() { return @open(:closed) }
+
+  words = unicode.words(@typed)
+  [typed_spelling, "=", _, ..] =
+    words else return @warn("That isn't a spelling, = and its parts, with spaces between them.")
+  spelling =
+    spellings.parse(typed_spelling) else return @warn("A spelling can't have a control character.")
+  reading =
+    Reading.parse(spelling, words[2..]) else return @warn("A part can't have a control character.")
+
+  var letters = @outline
+  letters.add_reading(reading) catch e {
+    return @warn(match e {
+      outline.AlreadyListed(repeated) => repeated.message()
+      outline.BadPart(part) => part.message()
+    })
+  }
+
+  @change(letters, @outline.item_count())
   @open(:closed)
 }
 

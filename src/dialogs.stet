@@ -14,6 +14,7 @@ const keys: List<(Text, Text)> = [
   ("←", "unnest it, as a letter of its own"),
   ("a", "add letters after it, such as ch"),
   ("v", "add variants under it, such as â"),
+  ("=", "add a reading, such as ß = s s"),
   ("d, Delete", "delete it"),
   ("u U", "undo, redo"),
   ("Enter", "show all the pairs behind a problem"),
@@ -28,6 +29,7 @@ pub fn show(edit app: App, paths: Paths) {
     :closed => {}
     :add_letters => add(edit app, "Add letters", as_variants: false)
     :add_variants => add(edit app, "Add variants", as_variants: true)
+    :add_reading => add_reading(edit app)
     :details => details(edit app)
     :help => help(edit app)
     :confirm_quit => confirm_quit(edit app, paths)
@@ -42,9 +44,26 @@ fn add(edit app: App, title: Str, as_variants: Bool) {
       app.add_typed(as_variants)
     }
 
-    if app.notice is :warning(message) { ui.text(message, style: Style { color: :red }) }
-    if is_dismissed("cancel") { app.open(:closed) }
+    refusal_and_cancel(edit app)
   })
+}
+
+fn add_reading(edit app: App) {
+  ui.dialog("add reading", "Add a reading", () => {
+    ui.text(
+      "Type its spelling, =, and the letters or variants that it sorts as, with spaces between."
+    )
+    if ui.text_input("reading", edit app.typed, placeholder: "llang = ll a n g") {
+      app.add_typed_reading()
+    }
+
+    refusal_and_cancel(edit app)
+  })
+}
+
+fn refusal_and_cancel(edit app: App) {
+  if app.notice is :warning(message) { ui.text(message, style: Style { color: :red }) }
+  if is_dismissed("cancel") { app.open(:closed) }
 }
 
 fn details(edit app: App) {

@@ -27,8 +27,17 @@ pub type Outline { pub readonly rows: List<Row> = [], pub readonly readings: Lis
 
 pub data AlreadyListed { spelling: Text }
 
+pub fn AlreadyListed.message(self) -> Text { "{spellings.label(@spelling)} would be listed twice." }
+
 // Why a spelling can't be a part.
 pub type BadPart = unlisted(Text) | reading(Text)
+
+pub fn BadPart.message(self) -> Text {
+  match self {
+    :unlisted(part) => "{spellings.label(part)} isn't a listed letter or variant."
+    :reading(part) => "{spellings.label(part)} is a reading, so it can't be a part."
+  }
+}
 
 // A row can't be removed, since it's a part of this reading.
 pub data StillNeeded { reading: Reading }

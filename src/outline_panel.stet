@@ -9,7 +9,7 @@ import ./spellings
 
 const panel_width = 20
 
-// The panel's borders and a reading's margin take the other columns.
+// The panel's borders, its scroll bar and a reading's margin take the other columns.
 const reading_width = panel_width - 4
 
 pub fn show(edit app: App) {
@@ -22,6 +22,7 @@ pub fn show(edit app: App) {
     move_keys(edit app)
     if ui.is_pressed(:char('a'), help: "add") { app.open(:add_letters) }
     if ui.is_pressed(:char('v')) { app.ask_for_variants() }
+    if ui.is_pressed(:char('=')) { app.open(:add_reading) }
     if ui.is_pressed(:char('d')) or ui.is_pressed(:delete) { app.remove() }
   })
 }
@@ -44,7 +45,7 @@ fn move_keys(edit app: App) {
 }
 
 fn item_runs(app: App, item: Size) -> List<Run> {
-  if app.outline.reading_at(item) is some(reading) { return [Run { text: "  {reading.label()}" }] }
+  if app.outline.reading_at(item) is some(reading) { return [Run { text: " {reading.label()}" }] }
   [findings_panel.mark_run(app.marks[item])] + row_runs(app.outline, item)
 }
 

@@ -143,21 +143,30 @@ fn check_findings(app: App, splits: [List<Letter>]) {
   }
 }
 
-type Edit = move(Move) | add(Bool) | remove | undo | redo
+type Edit = move(Move) | add(Bool) | add_reading | remove | undo | redo
 type Edits = List<Edit> where it.size <= 12
 
 fn make(edit app: App, change: Edit, edit rng: random.Rng) {
-  if not app.outline.rows.is_empty() { app.select(rng.below(app.outline.rows.size)) }
+  if not app.outline.rows.is_empty() { app.select(rng.below(app.outline.item_count())) }
   match change {
     :move(how) => app.move(how)
     :add(as_variants) => {
+      if as_variants { app.ask_for_variants() } else { app.open(:add_letters) }
+      if app.dialog is :closed { return }
       app.typed = listable[rng.below(listable.size)]
       app.add_typed(as_variants)
+    }
+    :add_reading => {
+      words = List.filled_by(2 + rng.below(2), _ => copy listable[rng.below(listable.size)])
+      app.typed = "{words[0]} = {words[1..].join(" ")}"
+      app.add_typed_reading()
     }
     :remove => app.remove()
     :undo => app.undo()
     :redo => app.redo()
   }
+
+  app.open(:closed)
 }
 
 fn draw_outline(edit rng: random.Rng, has_readings: Bool) -> Outline {

@@ -81,7 +81,7 @@ test "if one spelling is refused, none is added and the dialog says why" {
 
 test "Escape or an empty answer adds nothing" {
   var app = App.new(outline_of("a"))
-  _ = press(edit app, each("ach\x1b", "a\r"))
+  _ = press(edit app, each("ach\x1b", "a\r", "=x = a\x1b", "=\r"))
   expect app.dialog is :closed and notation_of(app.outline) == "a"
 }
 
@@ -408,7 +408,7 @@ test "readings follow the letters, unnumbered, in the order added" {
   var app = App.new(outline_of("a/ä s; ß = s s; aa = ä"))
   lines = press(edit app, "").lines().map(line => copy line)
   expect lines[4].contains("2 s")
-  expect lines[5].starts_with("│  ß = s s ") and lines[6].starts_with("│  aa = ä ")
+  expect lines[5].starts_with("│ ß = s s ") and lines[6].starts_with("│ aa = ä ")
 }
 
 test "the index shows a reading's parts, which sort wherever they now are" {
@@ -467,20 +467,90 @@ test "the selected reading is picked out in the index, and so is a selected part
 
 test "all of a long reading can be seen at 80 by 24 while it's selected" {
   spelling = "ŵ".repeat(each(1, 2, 20, 58, 200))
-  reading = "{spelling} ={" ñ".repeat(each(1, 6, 7, 58, 500))} z"
+  reading = "{spelling} ={" ñ".repeat(each(1, 4, 5, 6, 7, 58, 500))} z"
   var app = App.new(outline_of("{notation_of(Outline.a_to_z())} ñ; {reading}"))
   screen = press(edit app, to_end)
   expect screen.words().list().join("").contains(reading.replace(" ", ""))
   expect screen.contains("all keys")
 }
 
+const welsh = "a b c ch d dd e f ff g ng h i j l ll m n o p ph r rh s t th u w y"
+
+test "two readings put the Welsh names in order, and can be undone" {
+  names = "Bala,Bangor,Betws-y-coed,Llanberis,Llanelli,Llangefni,Llangollen,Llanidloes"
+  circle = "circle: n < ng < n"
+  var app = with_names(welsh, names)
+  start = press(edit app, "")
+  expect start.contains("2 problems") and start.contains(circle)
+  expect start.contains("l must come before ng")
+
+  halfway = press(edit app, "=bangor = b a n g o r\r")
+  expect halfway.contains("1 problem ") and halfway.contains(circle)
+
+  end = press(edit app, "=Llang = LL a n g\r")
+  expect notation_of(app.outline) == "{welsh}; bangor = b a n g o r; llang = ll a n g"
+  expect end.contains("│ llang = ll a n g") and end.contains("unsaved changes")
+  expect index_names(app) == names and end.contains("agrees with 7 pairs")
+  expect has_line(end, ["Llangollen", " (ll·a·n·g)·o·ll·e·n "])
+
+  expect press(edit app, "u").contains(circle)
+  expect press(edit app, "U").contains("agrees with 7 pairs")
+}
+
+test "in German, ß sorts as ss in the trusted lists too" {
+  var app = with_trusted(
+    notation_of(Outline.a_to_z()),
+    "Giesen Gießen Giesten Großalmerode Grosselfingen Großenhain Meisenheim Meißen",
+  )
+  expect press(edit app, "=ß = s s\r").contains("agrees with 7 pairs")
+}
+
+test "a reading's capitals and accents are treated as in any spelling" {
+  expect arranged("ı i ä", "=E\u{301}I  =\u{a0}I A\u{308} \r") == "ı i ä; éi = i ä"
+}
+
+test "= may itself be a reading's spelling or a part" {
+  expect arranged("a", "== = a\r") == "a; = = a"
+  expect arranged("a =", "=x = = a\r") == "a =; x = = a"
+}
+
+test "a reading that's refused changes nothing, and the dialog says why and keeps the typing" {
+  (typed, reason) = each(
+    ("æ", "That isn't a spelling, = and its parts"),
+    ("æ =", "That isn't a spelling, = and its parts"),
+    ("æ a e", "That isn't a spelling, = and its parts"),
+    ("æ=a e", "That isn't a spelling, = and its parts"),
+    ("= a e", "That isn't a spelling, = and its parts"),
+    ("y bala = b", "That isn't a spelling, = and its parts"),
+    (" ", "That isn't a spelling, = and its parts"),
+    ("æ = ae", "ae isn't a listed letter or variant"),
+    ("æ = æ", "æ isn't a listed letter or variant"),
+    ("sz = ß", "ß is a reading, so it can't be a part"),
+    ("ß = s z", "ß would be listed twice"),
+    ("w = v", "w would be listed twice"),
+  )
+  var app = App.new(outline_of("{notation_of(Outline.a_to_z())}; ß = s s"))
+  screen = press(edit app, "={typed}\r")
+  expect screen.contains(reason) and screen.contains(typed)
+  expect app.dialog is :add_reading and app.typed == typed and not app.has_unsaved_changes()
+}
+
+test "a deleted letter may come back as a reading, and a long reading is seen once it's added" {
+  var app = App.new(outline_of("{notation_of(Outline.a_to_z())}; ß = s s"))
+  long = "llanfairpwllgwyngyll = l l a n f a i r p v l l g v y n g y l l"
+  screen = press(edit app, "{down.repeat(22)}d=w = v\r={long}\r")
+  expect notation_of(app.outline).ends_with(" v x y z; ß = s s; w = v; {long}")
+  expect app.dialog is :closed and screen.contains(long)
+}
+
 test "? lists the keys until it's pressed again" {
   var app = App.new(outline_of("a"))
-  expect press(edit app, "?").contains("undo, redo")
+  screen = press(edit app, "?")
+  expect screen.contains("undo, redo") and has_line(screen, ["=  ", "add a reading"])
   expect not press(edit app, "?").contains("undo, redo")
 }
 
-type Choice = Int where 0 <= it < 24
+type Choice = Int where 0 <= it < 27
 type Choices = List<Choice> where it.size <= 40
 type Extent = Int where 1 <= it <= 100
 
@@ -500,6 +570,9 @@ const key_choices: List<Text> = [
   "ach\r",
   "aö\r",
   "vâ\r",
+  "=",
+  "=ö = á h\r",
+  "=cha = c h a b b b b b b\r",
   "d",
   "dddddd",
   "u",
@@ -526,7 +599,7 @@ test "whatever is pressed, on a screen of any size, the results are for the curr
     })
 
     expect not frame.text().contains("\x1b")
-    expect app.selected < max(app.outline.rows.size, 1)
+    expect app.selected < max(app.outline.item_count(), 1)
     expect app.index.map(entry => entry.word)
       == index.sort(app.outline, words.words).map(entry => entry.word)
     expect app.findings[..] == trusted.check(app.outline, [words])
