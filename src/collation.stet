@@ -71,6 +71,17 @@ fn add_ranks(edit ranks: List<Rank>, letters: Outline, unit: Unit) {
   }
 }
 
+// Returns the piece of the word that gave its key the letter at this position.
+pub fn unit_behind(letters: Outline, word: Str, position: Size) -> Unit {
+  var ranks = List<Rank>()
+  for piece in splitting.split(letters, word) {
+    add_ranks(edit ranks, letters, piece.unit)
+    if position < ranks.size { return piece.unit }
+  }
+
+  panic("the position is past the end of the word's key")
+}
+
 // Returns the character that a rank beyond the outline's rows stands for.
 pub fn unlisted_char(letters: Outline, rank: Rank) -> Char {
   Char.of(u32(rank - letters.rows.size)) else panic("the rank isn't a character's")

@@ -66,7 +66,7 @@ fn pair_groups(app: App, finding: Finding) -> List<PairGroup> {
 
 fn finding_rows(app: App, finding: Finding) {
   headline_row(app, finding)
-  for group in pair_groups(app, finding) { example_rows(app, group) }
+  for group in pair_groups(app, finding) { example_rows(app, finding, group) }
 }
 
 // Shows what can be done about a finding, and all of its pairs in full.
@@ -84,6 +84,7 @@ pub fn details(app: App, finding: Finding) {
       Run { text: "{lead}{words_text(app, pair)}" },
       Run { text: "  {source_text(app, pair)}", style: Style { dim: true } },
     ])
+    reading_hints(app, finding, pair)
     nesting_hint(app, pair)
   })
 }
@@ -108,6 +109,13 @@ fn advice(app: App, finding: Finding) -> Str {
     }
     :prefix(_) => "The shorter word sorts first in any order. A letter group may be missing, a variant may be nested wrongly, or the list may have a mistake."
     :unlisted(_, _) => "Add it to the outline, as a letter or as a variant."
+  }
+}
+
+fn reading_hints(app: App, finding: Finding, pair: Pair) {
+  if finding is :prefix(_) | :unlisted(_, _) { return }
+  for reading in pair.deciding_readings(app.outline, app.lists.trusted) {
+    ui.text("    Is the reading {reading.label()} right here?", style: Style { color: :yellow })
   }
 }
 
@@ -138,7 +146,7 @@ fn headline(app: App, finding: Finding) -> Text {
 }
 
 // Shows the first of the pairs, and how many others there are.
-fn example_rows(app: App, group: PairGroup) {
+fn example_rows(app: App, finding: Finding, group: PairGroup) {
   pairs = group.pairs
   more = if pairs.size > 1 { " +{(pairs.size - 1).with_commas()} more" } else { "" }
   ui.styled_text(
@@ -148,6 +156,7 @@ fn example_rows(app: App, group: PairGroup) {
     ],
     wraps: false,
   )
+  reading_hints(app, finding, pairs[0])
   nesting_hint(app, pairs[0])
 }
 

@@ -5,7 +5,7 @@ part trusted_proofs
 
 import ./circles
 import ./collation { Rank, SortKey }
-import ./outline { Outline }
+import ./outline { Outline, Reading }
 import ./word_list { Word, WordList }
 
 // The word at position `at` in a trusted list, and the one after it.
@@ -57,6 +57,24 @@ pub fn Pair.ignored_variants(self, letters: Outline, lists: [WordList]) -> (Size
   at = try collation.first_mismatch(first.forms, second.forms)
   if first.bases[at] != second.bases[at] or first.bases == second.bases { return none }
   (first.forms[at], second.forms[at])
+}
+
+// Returns the readings that the pair's two deciding letters came from, each once.
+pub fn Pair.deciding_readings(self, letters: Outline, lists: [WordList]) -> List<Reading> {
+  (first, second) = @words(lists)
+  first_key = collation.sort_key(letters, first.text)
+  position = match first_key.difference(collation.sort_key(letters, second.text)) {
+    :base(at) | :variant(at) => at
+    :length | :tie => return []
+  }
+
+  var readings = List<Reading>()
+  for word in [first, second] {
+    :listed(item) = collation.unit_behind(letters, word.text, position) else continue
+    if letters.reading_at(item) is some(reading) { readings.push_unique(reading) }
+  }
+
+  readings
 }
 
 // Returns a row that the finding would have further up, if it's about rows.

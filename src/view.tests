@@ -543,6 +543,55 @@ test "a deleted letter may come back as a reading, and a long reading is seen on
   expect app.dialog is :closed and screen.contains(long)
 }
 
+test "a misplacement goes by the parts, and the reading that decides it is given" {
+  var app = with_names("{welsh}; ngor = n g o r", "angor,aha,Bangor")
+  screen = press(edit app, "")
+  expect screen.contains("1 problem ") and screen.contains("n must come before h")
+  expect screen.contains("✗ 12 h") and screen.contains("✗ 18 n")
+  lines = screen.lines()
+  pair = lines.find_where(line => line.contains("angor before aha")) else panic("no pair")
+  expect lines[pair + 1].contains("ngor = n g o r")
+
+  _ = press(edit app, "\t\tg")
+  expect app.outline.spelling_at(app.selected) == "n"
+
+  mended = press(edit app, "=angor = a ng o r\r")
+  expect mended.contains("agrees with 2 pairs") and has_line(mended, ["Bangor", " b·(a·ng·o·r) "])
+  expect has_line(press(edit app, "=bangor = b a n g o r\r"), ["Bangor", " (b·a·n·g·o·r) "])
+}
+
+// Returns the readings that are given under pairs, from the top of the screen.
+fn given_readings(screen: Str) -> Text {
+  screen.lines()
+    .filter_map(line => copy (try line.cut_text("Is the reading ").1).cut_text(" right here?").0)
+    .join("; ")
+}
+
+test "a reading is given only if a deciding letter came from it" {
+  (words, expected) = each(
+    ("x a", "x = c a"),
+    ("c y", "y = b b a"),
+    ("x y", "x = c a; y = b b a"),
+    // The last part decides, after a skipped character and another reading.
+    ("x-bbb x-y", "y = b b a"),
+    // Two parts of one reading decide.
+    ("by y", "y = b b a"),
+    // A variant decides.
+    ("z x", "z = c á; x = c a"),
+    // The deciding letters are just before a reading, or just after one.
+    ("bx ax", ""),
+    ("zb xa", ""),
+    // Both steps of a circle have one, though the second is met.
+    ("x a z", "x = c a; z = c á"),
+    // These pairs are neither misplaced nor circular.
+    ("xb x", ""),
+    ("ö x", ""),
+  )
+  var app = with_trusted("a/á b c; x = c a; y = b b a; z = c á", words)
+  expect app.findings.size == 1
+  expect given_readings(press(edit app, each("", "\t\r"))) == expected
+}
+
 test "? lists the keys until it's pressed again" {
   var app = App.new(outline_of("a"))
   screen = press(edit app, "?")
