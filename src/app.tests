@@ -3,11 +3,19 @@
 import ./notation { notation_of, outline_of }
 
 type Families = List<List<Text>>
+
+// Each reading is kept as it's typed.
+type Model { families: Families, readings: List<Text> = [] }
+
 type Choice = Int where 0 <= it < 100
-type Action = move(Move) | remove | add(Choice, Bool) | undo | redo
+type Action = move(Move) | remove | add(Choice, Bool) | add_reading(Choice) | undo | redo
 type Steps = List<(Choice, Action)> where it.size <= 40
 
 const additions: List<Text> = ["a", "â", "ch", "ll", "ng ñ", "x y z", "w w"]
+
+const typed_readings: List<Text> = [
+  "æ = a e", "q = ç", "ll = b á b", "a = f", "x = ch é", "œ = e æ",
+]
 
 // Returns the family that a row is in, and its place there.
 fn locate(families: Families, row: Int) -> (Int, Int) {
@@ -75,28 +83,52 @@ fn extended(families: Families, row: Int, typed: Str, as_variants: Bool) -> Fami
   longer
 }
 
+fn Model.letters(self) -> List<Text> { @families.flat_map(family => copy family) }
+
+// Whether nothing is listed twice, and every part is a letter or a variant.
+fn Model.is_allowed(self) -> Bool {
+  letters = @letters()
+  listed = letters + @readings.map(reading => copy reading.cut(' ').0)
+  Set.of(listed).size == listed.size
+    and @readings.all(reading => reading.words().list()[2..].all(part => letters.has(part)))
+}
+
 test "editing, undoing and redoing agree with a list of families" (steps: Steps) {
   var app = App.new(outline_of("a/á/à b c/ç e/é/è/ê f"))
-  var model: Families = [["a", "á", "à"], ["b"], ["c", "ç"], ["e", "é", "è", "ê"], ["f"]]
-  var history: List<Families> = [model], now = 0
+  var model = Model { families: [["a", "á", "à"], ["b"], ["c", "ç"], ["e", "é", "è", "ê"], ["f"]] }
+  var history: List<Model> = [model], now = 0
   for (choice, action) in steps {
     // view.tests has the cases for an empty outline.
-    if model.is_empty() { break }
-    row = choice % model.sum(family => family.size)
-    app.select(row)
+    if model.families.is_empty() { break }
+    row_count = model.letters().size
+    item = choice % (row_count + model.readings.size)
+    app.select(item)
     match action {
       :move(how) => {
         app.move(how)
-        model = moved(model, row, how)
+        if item < row_count { model.families = moved(model.families, item, how) }
       }
       :remove => {
         app.remove()
-        model = removed(model, row)
+        if item < row_count {
+          model.families = removed(model.families, item)
+        } else {
+          _ = model.readings.remove(item - row_count)
+        }
+      }
+      :add(_, true) if item >= row_count => {
+        app.ask_for_variants()
+        expect app.dialog is :closed
       }
       :add(which, as_variants) => {
         app.typed = additions[which % additions.size]
-        model = extended(model, row, app.typed, as_variants)
+        model.families = extended(model.families, min(item, row_count - 1), app.typed, as_variants)
         app.add_typed(as_variants)
+      }
+      :add_reading(which) => {
+        app.typed = typed_readings[which % typed_readings.size]
+        model.readings.push(app.typed)
+        app.add_typed_reading()
       }
       :undo => {
         app.undo()
@@ -110,13 +142,15 @@ test "editing, undoing and redoing agree with a list of families" (steps: Steps)
       }
     }
 
+    if not model.is_allowed() { model = history[now] }
     if model != history[now] {
       history.truncate(now + 1)
       history.push(model)
       now += 1
     }
 
-    expect notation_of(app.outline) == model.map(family => family.join("/")).join(" ")
+    letters = model.families.map(family => family.join("/")).join(" ")
+    expect notation_of(app.outline) == ([letters] + model.readings).join("; ")
     expect app.has_unsaved_changes() == (model != history[0])
   }
 }
