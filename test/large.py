@@ -3,9 +3,9 @@
 
 One list is sorted here, independently of the program. The other is shuffled, which makes about as
 many circles as there can be. The names are typed with capitals, and with every kind of apostrophe
-and space.
+and space. Then they're sorted again, with 200 readings.
 """
-import random, re
+import itertools, random, re
 from workshop import Workshop, write
 
 FAMILIES = [family.split("/") for family in
@@ -44,6 +44,31 @@ workshop = Workshop("order.csv", "-i", "shuffled.txt", "-t", "sorted.txt", "-t",
 workshop.press("", "The lists demand a circle")
 workshop.press("\t\t\r", "The pairs responsible")
 workshop.press("\rs", "problems left")
+workshop.quit()
+with open("order.csv", encoding="utf-8") as saved:
+    assert saved.read().splitlines() == table
+
+groups = ["".join(pair) for pair in itertools.product(PLACES, repeat=2)]
+parts = [spelling for spelling in PLACES if " " not in spelling]
+readings = {spelling: random.choices(parts, k=random.randint(1, 8))
+            for spelling in random.sample(sorted(set(groups) - set(PLACES)), 200)}
+listed = re.compile("|".join(sorted([*PLACES, *readings], key=len, reverse=True)))
+
+
+def key_with_readings(name):
+    letters = [part for found in listed.findall(name) for part in readings.get(found, [found])]
+    return list(zip(*(PLACES[letter] for letter in letters)))
+
+
+table = [table[0] + ",sorts_as"] + [row + "," for row in table[1:]]
+table += [f",,{spelling},{' '.join(its_parts)}" for spelling, its_parts in readings.items()]
+write("order.csv", table)
+write("sorted.txt", map(typed, sorted(names, key=key_with_readings)))
+
+workshop = Workshop("order.csv", "-i", "shuffled.txt", "-t", "sorted.txt")
+workshop.press("", "agrees with 99,999 pairs")
+workshop.press("J", "a must come before b")
+workshop.press("Ks", "Saved.")
 workshop.quit()
 with open("order.csv", encoding="utf-8") as saved:
     assert saved.read().splitlines() == table
