@@ -114,35 +114,47 @@ fn piece_at(letters: Outline, word: [Char], plain: [Char], start: Size) -> Piece
   Piece { unit: :unlisted(word[start]), start, end: start + 1 }
 }
 
+// Whether the word has the item's spelling from `start` to `end`.
+spec fn is_found(letters: Outline, item: Size, word: [Char], start: Size, end: Size) -> Bool {
+  item < letters.item_count()
+    and start < end <= word.size
+    and word[start..].starts_with(letters.spelling_at(item).char_list())
+    and end == start + letters.spelling_at(item).char_list().size
+}
+
 // Returns the item of the longest spelling that the word has at `start`, and where that ends.
 fn longest_item(letters: Outline, word: [Char], start: Size) -> (Size, Size)? {
   require start < word.size
-  claim if result is some((at, end)) {
-    at < letters.item_count()
-      and start < end
-      and word[start..].starts_with(letters.spelling_at(at).char_list())
-      and end == start + letters.spelling_at(at).char_list().size
-  }
-
+  claim if result is some((item, end)) { is_found(letters, item, word, start, end) }
   claim every item in 0..letters.item_count() {
     if word[start..].starts_with(letters.spelling_at(item).char_list()) {
       result is some((_, end)) and start + letters.spelling_at(item).char_list().size <= end
     }
   }
 
+  // This is the hottest code, and it's slower as one loop that calls `spelling_at`.
   var best: Size? = none, best_end = start
-  for at in 0..letters.item_count() {
+  for at, row in letters.rows {
     invariant if best is some(found) {
-      found < at
-        and start < best_end
-        and word[start..].starts_with(letters.spelling_at(found).char_list())
-        and best_end == start + letters.spelling_at(found).char_list().size
+      is_found(letters, found, word, start, best_end)
     } else {
       best_end == start
     }
 
-    if end_of(letters.spelling_at(at), word, start) is some(end) and end > best_end {
+    if end_of(row.spelling, word, start) is some(end) and end > best_end {
       (best, best_end) = (at, end)
+    }
+  }
+
+  for at, reading in letters.readings {
+    invariant if best is some(found) {
+      is_found(letters, found, word, start, best_end)
+    } else {
+      best_end == start
+    }
+
+    if end_of(reading.spelling, word, start) is some(end) and end > best_end {
+      (best, best_end) = (letters.rows.size + at, end)
     }
   }
 
