@@ -61,6 +61,12 @@ pub fn is_skipped(char: Char) -> Bool {
 fn add_ranks(edit ranks: List<Rank>, letters: Outline, unit: Unit) {
   claim ranks == old ranks + places(letters, unit)
 
+  // A listed spelling never drops out of a word, or sorts among the unlisted characters.
+  claim if unit is :listed(item) and item < letters.item_count() {
+    ranks.size > old ranks.size
+      and every at in (old ranks.size)..ranks.size { ranks[at] < letters.rows.size }
+  }
+
   match unit {
     :listed(item) => if letters.reading_at(item) is some(reading) {
       for part in reading.parts { ranks.push(letters.row_of(part)) }

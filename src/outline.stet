@@ -88,6 +88,19 @@ pub fn Outline.spelling_at(self, item: Size) -> Str {
 // Returns none unless the item is a reading.
 pub fn Outline.reading_at(self, item: Size) -> read Reading? { @readings.get(item - @rows.size) }
 
+// The claims about splitting and sorting speak of items, so this ties those to what's listed.
+pub proof fn items_are_rows_then_readings(letters: Outline) {
+  claim letters.item_count() == letters.rows.size + letters.readings.size
+  claim every at, row in letters.rows {
+    letters.spelling_at(at) == row.spelling and letters.reading_at(at) is none
+  }
+
+  claim every at, reading in letters.readings {
+    letters.spelling_at(letters.rows.size + at) == reading.spelling
+      and letters.reading_at(letters.rows.size + at) == reading
+  }
+}
+
 // Returns the row that a part names.
 pub fn Outline.row_of(self, part: Str) -> Size {
   claim result < @rows.size and @rows[result].spelling == part

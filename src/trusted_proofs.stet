@@ -7,13 +7,18 @@ proof fn agreeing_list_is_in_order(letters: Outline, lists: [WordList], list: Si
   require every pair: Pair { not pair.disagrees(letters, lists) }
   claim is_in_order(letters, lists[list].words)
 
-  spec keys = lists[list].words.map(word => collation.sort_key(letters, word.text))
+  spec keys =
+    lists[list].words.map(word => known_key(letters, word) else SortKey { bases: [], forms: [] })
+  prove every at, word in lists[list].words { keys[at] == collation.sort_key(letters, word.text) }
   prove every next in 1..keys.size { not keys[next].is_before(keys[next - 1]) } by {
     prove not Pair { list, at: next - 1 }.disagrees(letters, lists)
   }
 
   neighbors_are_enough(keys)
 }
+
+// A proof reads this as none if `sort_key` doesn't return, so it can be used inside a `map`.
+fn known_key(letters: Outline, word: Word) -> SortKey? { collation.sort_key(letters, word.text) }
 
 proof fn neighbors_are_enough(keys: [SortKey]) {
   require every next in 1..keys.size { not keys[next].is_before(keys[next - 1]) }
