@@ -1,5 +1,5 @@
 # Alphabet Order Workshop
-A full-screen terminal program for working out a language's sorting order. You arrange its letters in an outline, including letters of several keystrokes such as `ch`, and nest variants such as `â` under the letters that they sort with. After each change, a sample index is sorted again, and lists that you trust show which placements are wrong. The finished order is saved as a table.
+A full-screen terminal program for working out a language's sorting order. You arrange its letters in an outline, including letters of several keystrokes such as `ch`, and nest variants such as `â` under the letters that they sort with. A reading such as `ß = s s` makes a spelling sort as other letters. After each change, a sample index is sorted again, and lists that you trust show which placements are wrong. The finished order is saved as a table.
 
     stet build
     tmp/main TABLE [--index FILE] [--trusted FILE]...
@@ -28,6 +28,18 @@ This draft of the Welsh alphabet has two mistakes.
 2. Select `ng`, and press `K` until it's above `h`.
 3. The lists now agree. Press `s` to save, and `q` to quit.
 
+## Readings
+A reading is a listed spelling with no place of its own. It sorts as its parts, which are one or more of the outline's letters or variants.
+
+The `ng` in Bangor and Llangefni is n and g. So the right Welsh alphabet, which you saved above, puts Bangor ahead of Bala, and shows the circle n < ng < n.
+
+    ../../tmp/main ../../tmp/welsh.csv -i towns.txt -t towns.txt
+
+1. Press `=`, type `bangor = b a n g o r` and press Enter. Only the circle is left.
+2. Add `llang = ll a n g` in the same way. The list now agrees, and the index shows Llangefni as (ll·a·n·g)·e·f·n·i.
+
+A reading may match more words than you meant: `ngor = n g o r` mends Bangor, but misreads angor. So if a letter that came from a reading decides a misplaced or circular pair, a line under the pair gives that reading.
+
 ## Keys
 | Key | What it does |
 |-|-|
@@ -35,7 +47,8 @@ This draft of the Welsh alphabet has two mistakes.
 | `K` `J`, or Shift-↑ ↓ | Move the selected row up or down |
 | → ← | Nest it under the letter above; unnest it |
 | `a` `v` | Add letters after it; add variants under it |
-| `d` or Delete | Delete it |
+| `=` | Add a reading |
+| `d` or Delete | Delete the selected row, unless it's a part of a reading |
 | `u` `U` | Undo; redo |
 | Enter, `g` | On a problem: show all of its word pairs; go to its letter |
 | `r` | Read the word lists again, after you've edited them |
@@ -49,21 +62,34 @@ It's CSV, with a row for each spelling. `variant` is 0 for a letter itself.
     1,1,â
     2,0,b
 
+If there are readings, it has a fourth column, `sorts_as`, which is empty for letters and variants. Readings come last, with no position or variant, and with one space between their parts. Four columns with no readings are accepted, and saved as three.
+
+    position,variant,spelling,sorts_as
+    1,0,a,
+    1,1,ä,
+    2,0,e,
+    3,0,s,
+    ,,ß,s s
+    ,,æ,a e
+
 To sort by it:
 
 1. Put each word in Unicode's form NFC, which joins a letter and its accent wherever Unicode has one character for both.
 2. If `ı` by itself is a letter of the table, with variant 0, change each `I` that's left to `ı`.
 3. Put each character in lower case, and the word in NFC again. Any other `I` becomes `i`. `İ` is always a plain `i`, `Î` is always `î`, and so on.
-4. Split the word from the left, always taking the longest spelling that matches.
+4. Split the word from the left, always taking the longest spelling that matches. Throughout this step, a reading's spelling counts like any other.
    - A plain `'` in a spelling, alone or in a group, also matches `’` (U+2019), `‘` (U+2018), `ʼ` (U+02BC) and `ʻ` (U+02BB).
    - A plain space in a spelling also matches the no-break spaces U+00A0 and U+202F.
    - Once any spelling contains one of those six characters, that one matches only itself, in every word. The others still match the plain one.
    - It works one way: a listed `’` doesn't match `'`.
-5. Compare the words' positions, and only if those all match, their variants.
+5. Replace each reading with its parts, each of which has the position and the variant of its own row. Don't split them again, or join them to each other or to their neighbors.
+6. Compare the words' positions, and only if those all match, their variants.
 
 NOTES.md says what happens to characters that aren't listed.
 
 ## Limits
+- A reading can't be confined to the start of a word. It matches anywhere.
+- A part can't contain a space.
 - Closing the window loses unsaved work. There's no recovery file or backup.
 - If the table's folder is missing, that's reported at the first save. You can make the folder and save again.
 - A list can't come from standard input, but it may be given as `<(command)`.
@@ -72,14 +98,16 @@ NOTES.md says what happens to characters that aren't listed.
 The proofs are about calls that return, so they don't rule out a panic. They rely on the claims of Stet's own libraries, such as its sort and its graph search.
 
 **Splitting and sorting**
-- Splitting covers the whole word, and takes the longest listed spelling that matches at each step, however the word's apostrophes and spaces were typed. If none matches, it takes one character, and doesn't make it plain. The index and the trusted lists use the same split.
+- Splitting covers the whole word, and takes the longest listed letter, variant or reading that matches at each step, however the word's apostrophes and spaces were typed. If none matches, it takes one character, and doesn't make it plain. The index and the trusted lists use the same split.
 - A word is compared by all of its pieces, however many it has, apart from unlisted characters that are skipped. Which characters those are, and putting the word in lower case beforehand, with its rule for `I`, are only tested.
+- A reading counts as exactly its parts, in their order, wherever they now are in the outline.
 - Two words are compared by their base letters in dictionary order, and by their variants only if the base letters match throughout.
 - The index has each word of the sample once, in that order, and words that tie are in their file's order.
 
 **The outline**
-- It never lists a spelling twice, and every variant has a letter.
-- Moving, nesting and unnesting lose no spelling, and deleting removes only the one that was chosen. Adding puts in all the new spellings or none, and leaves the other rows as they were. Where a row lands, that a new spelling is accepted, and undo and redo, are only tested.
+- It never lists a spelling twice, even as a reading. Every variant has a letter, and every part of every reading is a listed letter or variant.
+- A reading is accepted exactly when its spelling is new and its parts are letters or variants, and it goes last. Deleting a letter or a variant is refused exactly when it's a part. Changing the letters leaves the readings as they were, and the reverse. Making a reading out of what was typed or is in the table is only tested.
+- Moving, nesting and unnesting lose no spelling, and deleting removes only the one that was chosen. Adding puts in all the new spellings or none, and leaves the other rows as they were. Where a row lands, that a new letter or variant is accepted, and undo and redo, are only tested.
 
 **The trusted lists**
 - If the check finds no problem, no word of a list sorts ahead of any word before it.
@@ -88,7 +116,7 @@ The proofs are about calls that return, so they don't rule out a panic. They rel
 - Each step of a circle has at least one pair from the lists, and its pairs really make that demand. That the steps join up is checked at run time. That the circle is the shortest is only tested.
 - After any change, undo or `r`, the index and the problems are those of the current outline and lists.
 
-These proofs begin with the words as they were read, and end before the screen. Passing on each file that the command line names, finding its words, and drawing the results are only tested.
+These proofs begin with the words as they were read, and end before the screen. Passing on each file that the command line names, finding its words, finding the readings to give under a pair, and drawing the results are only tested.
 
 **Saving**
 - Files are written only by saving the table and by replacing it, and it's only replaced on the key `y`.
@@ -97,8 +125,8 @@ These proofs begin with the words as they were read, and end before the screen. 
 Saves by two workshops take turns. If another program writes the table in the instant between a save's last look and its end, that change can still be lost.
 
 ## What's only tested
-- The index's order, the pairs that are blamed and the circles are also compared with a model that tries every order of a small alphabet, and the circles with a second one on a to z. Editing, undo and redo are compared with a third.
-- How names are read is compared with a model of the rules under "The table", through edits, undo and redo. That covers the index, the splits on the screen and the pairs that are blamed.
-- A saved table opens as the same order. Saving is tested with crashes, disk faults, two editors at once, and files that someone else has created, changed or damaged.
+- The index's order, the pairs that are blamed and the circles are also compared with a model that tries every order of a small alphabet, and the circles with a second one on a to z. Editing, undo and redo are compared with a third, which has readings too.
+- How names are read is compared with a model of the rules under "The table", with and without readings, through edits, undo and redo. That covers the index, the splits on the screen and the pairs that are blamed.
+- A saved table opens as the same order, with the same readings. Saving is tested with crashes, disk faults, two editors at once, and files that someone else has created, changed or damaged.
 - Reading the lists is tested with every kind of line break, and `r` with files, links and pipes.
-- The screen and its keys are tested with examples and with random keys, and by scrolling through long lists of words, problems and pairs. With 100,000 names in the index and as many in a trusted list, a move takes about a third of a second.
+- The screen and its keys are tested with examples and with random keys, and by scrolling through long lists of words, problems and pairs. With 100,000 names in the index and as many in a trusted list, a move takes about half a second, or about four times that with 200 readings.
