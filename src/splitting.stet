@@ -135,6 +135,7 @@ fn longest_item(letters: Outline, word: [Char], start: Size) -> (Size, Size)? {
   // This is the hottest code, and it's slower as one loop that calls `spelling_at`.
   var best: Size? = none, best_end = start
   for at, row in letters.rows {
+    // In both loops, the best so far is a real match.
     invariant if best is some(found) {
       is_found(letters, found, word, start, best_end)
     } else {

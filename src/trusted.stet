@@ -349,10 +349,12 @@ fn survey(letters: Outline, lists: [WordList]) -> Survey {
 
   var asked = Survey {}
   for list in 0..lists.size {
+    // Every word of the lists so far has a key.
     invariant every done in 0..list {
       every word in lists[done].words { collation.sort_key(letters, word.text) returns _ }
     }
 
+    // Every pair of theirs has been filed.
     invariant every pair: Pair {
       if pair.list < list { asked.covers(pair, letters, lists) }
     }

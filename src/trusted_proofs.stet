@@ -9,7 +9,6 @@ proof fn agreeing_list_is_in_order(letters: Outline, lists: [WordList], list: Si
 
   spec keys =
     lists[list].words.map(word => known_key(letters, word) else SortKey { bases: [], forms: [] })
-  prove every at, word in lists[list].words { keys[at] == collation.sort_key(letters, word.text) }
   prove every next in 1..keys.size { not keys[next].is_before(keys[next - 1]) } by {
     prove not Pair { list, at: next - 1 }.disagrees(letters, lists)
   }
