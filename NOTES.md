@@ -1,7 +1,7 @@
 # Notes
 
 ## Open questions about the spec
-None.
+- Should `--output` be allowed to name the index's own file, to sort it in place? For now it isn't written, since that would lose the file's comments, and any names that were added since it was last read (rule 3).
 
 ## Rules that must always hold
 1. A word is always split by taking the longest listed letter, variant or reading that matches, from the left, however its apostrophes and spaces were typed. The index and the trusted lists use the same split.
@@ -14,6 +14,8 @@ None.
 8. A word sorts exactly as the letters and variants that it's read as, alike in the index and the trusted lists.
 9. Every part of every reading is a listed letter or variant, whatever I edit, undo or open.
 10. With no readings, every answer and saved table is as it was before there were readings.
+11. The file that `--output` writes has each word of the index once, in the order on the screen, and is never left half written.
+12. Without `--output`, everything is as it was before there was that option.
 
 ## Other rules
 - A new table starts with a to z.
@@ -43,6 +45,9 @@ None.
 - An order may be saved while the trusted lists disagree with it.
 - A save asks first if someone else has created the table, changed its order or its readings, or made it invalid. Only `y` replaces it, and after Escape the next save asks again.
 - After a save that was refused or failed, the order counts as unsaved until one succeeds, even if the changes are undone.
+- The output is written after each save of the table that succeeds, by `s`, on quitting or by `y`, and at no other time. Quitting with nothing to save doesn't write it.
+- If the table is saved and the output isn't written, the notice says both, with the reason, and the order counts as saved. On quitting the program then stays open, and the next `q` doesn't ask.
+- The output never replaces the table, the index's file or a trusted list, by any name or link. That's found out at each save, and reported like any other output that isn't written.
 - `q` and Ctrl-C ask about unsaved changes. If the program is stopped by a signal, it prints the unsaved table and leaves the file alone.
 - A list's lines may end with LF, CR LF or CR. Unicode's other line breaks part two words too, but don't count in line numbers.
 - `r` keeps a list that came from a pipe as it was, and says so. If any other list can't be read, none changes.
