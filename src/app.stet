@@ -215,6 +215,8 @@ pub fn App.add_typed_reading(edit self) {
   @open(:closed)
 }
 
+pub fn App.tell(edit self, take message: Text) { @notice = :done(message) }
+
 pub fn App.warn(edit self, take message: Text) { @notice = :warning(message) }
 
 pub fn App.clear_notice(edit self) { @notice = :blank }
@@ -229,8 +231,12 @@ pub fn App.mark_saved(edit self) {
   @saved = @outline
   @is_table_in_doubt = false
   @open(:closed)
+  @notice = :done(@saved_message())
+}
+
+pub fn App.saved_message(self) -> Text {
   left = @findings.size.with_noun("problem", "problems")
-  @notice = :done(if @findings.is_empty() { "Saved." } else { "Saved, with {left} left." })
+  if @findings.is_empty() { "Saved." } else { "Saved, with {left} left." }
 }
 
 fn typed_spellings(typed: Str) -> List<Spelling>? {

@@ -4,7 +4,8 @@ import extra/term_ui as ui
 import ./app { App }
 import ./files { ChangedElsewhere, Paths }
 
-// Returns whether the table was saved. If it wasn't, the editor is told or asked.
+// Returns whether the table was saved and any output was written. If not, the editor is told or
+// asked.
 pub fn save(edit app: App, paths: Paths) -> Bool {
   paths.save_table(app.outline, app.saved) catch e {
     app.mark_not_saved()
@@ -16,13 +17,26 @@ pub fn save(edit app: App, paths: Paths) -> Bool {
     return false
   }
 
-  app.mark_saved()
-  true
+  finish_saving(edit app, paths)
 }
 
 pub fn overwrite(edit app: App, paths: Paths) {
   paths.overwrite_table(app.outline) catch e { return not_saved(edit app, e) }
+  _ = finish_saving(edit app, paths)
+}
+
+// The table has been saved. Returns false if there's an output, and it couldn't be written.
+fn finish_saving(edit app: App, paths: Paths) -> Bool {
   app.mark_saved()
+  output = paths.output else return true
+  paths.write_index(app) catch e {
+    message = e.unquoted()
+    app.warn("{app.saved_message()} {output} wasn't written: {message.trim_prefix("{output}: ")}")
+    return false
+  }
+
+  app.tell("{app.saved_message()} Wrote {app.index.size.with_noun("word", "words")} to {output}.")
+  true
 }
 
 fn not_saved(edit app: App, reason: io.Error) {

@@ -1,11 +1,12 @@
 // The files that the workshop reads and saves.
 import io
-import ./app { Lists }
+import ./app { App, Lists }
+import ./index
 import ./order_table
 import ./outline { Outline }
 import ./word_list { WordList }
 
-pub data Paths { table: Path, index: Path? = none, trusted: List<Path> = [] }
+pub data Paths { table: Path, index: Path? = none, trusted: List<Path> = [], output: Path? = none }
 
 // Someone else has changed the table since it was last read or saved.
 pub data ChangedElsewhere {}
@@ -73,4 +74,9 @@ pub fn Paths.save_table(self, letters: Outline, last_seen: Outline?) {
 // that one could then replace this one unasked.
 pub fn Paths.overwrite_table(self, letters: Outline) {
   io.update(@table, _ => order_table.encode(letters).into_bytes())
+}
+
+pub fn Paths.write_index(self, app: App) {
+  output = @output else panic("the command line has no --output")
+  io.save(output, index.as_text(app.index, app.lists.sample.words))
 }

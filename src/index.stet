@@ -47,3 +47,10 @@ pub fn sort_again(letters: Outline, sample: [Word], before: [Entry]) -> List<Ent
 
   entries
 }
+
+// The index as it's published, with each word on a line of its own.
+pub fn as_text(entries: [Entry], sample: [Word]) -> Text {
+  var text = ""
+  for entry in entries { text.add("{sample[entry.word].text}\n") }
+  text
+}

@@ -1,4 +1,4 @@
-// alphabet TABLE [--index FILE] [--trusted FILE]...
+// alphabet TABLE [--index FILE] [--trusted FILE]... [--output FILE]
 //
 // Reads the files, takes over the terminal, and runs the workshop until the editor quits.
 import cli
@@ -16,15 +16,24 @@ data Options {
   table: cli.File,
   index: cli.File?,         // sample words to sort, one on each line
   trusted: List<cli.File>,  // words that are known to be in order
-}
+  output: cli.File?,        // where each save also writes the sorted index
+} where output is none or index is not none, "--output needs --index"
 
 Options is cli.Cli {
-  table as "TABLE", index as "-i --index FILE", trusted as "-t --trusted FILE"
+  table as "TABLE",
+  index as "-i --index FILE",
+  trusted as "-t --trusted FILE",
+  output as "-o --output FILE"
 }
 
-// There are just two ways to write a file, and the one that doesn't check first is the view's
-// alone.
-claim never uses files except [files.read, Paths.save_table, Paths.overwrite_table]
+// There's one way to write the sorted index. There are two to write the table, and the one that
+// doesn't check first is the view's alone.
+claim never uses files except [
+  files.read,
+  Paths.save_table,
+  Paths.overwrite_table,
+  Paths.write_index,
+]
 
 claim never uses Paths.overwrite_table except [view.show]
 
@@ -57,6 +66,7 @@ fn main() -> u8 {
     table: options.table.path(),
     index: options.index?.path(),
     trusted: options.trusted.map(file => file.path()),
+    output: options.output?.path(),
   }
 
   var app = App.new(paths.read_table(), paths.read_lists()) catch e {

@@ -3,6 +3,7 @@ import extra/tui
 import server/scenarios {
   HostProcess, becomes_true, read_file, read_file_bytes, start_command, write_file,
 }
+import ./notation { outline_of }
 
 const leave_full_screen = "\x1b[?1049l"
 const a_b = "position,variant,spelling\n1,0,a\n2,0,b\n"
@@ -378,5 +379,117 @@ test "a table that can't be read isn't taken for a new one" with scenarios {
     outcome = scenarios.run_command("order.csv")
     expect outcome.exit_code == 1 and outcome.stderr.contains("order.csv")
     expect outcome.stderr.contains("UTF-8")
+  })
+}
+
+const with_output = "order.csv -i towns.txt -o out.txt"
+
+test "s writes each name as it was typed, on a line of its own" with scenarios {
+  scenarios.run(main, autostart: false, () => {
+    write_file("towns.txt", "# Towns\r\nRhyl\r\n\r\n  Y Bala \r\nconwy\r\nConwy\r\nRhyl\r\n")
+    workshop = start(with_output)
+    expect read_file("out.txt") is none
+    press(workshop, "s", "Saved. Wrote 5 words to out.txt.")
+    expect read_file("out.txt") == "conwy\nConwy\nRhyl\nRhyl\nY Bala\n"
+  })
+}
+
+test "the output is written while the lists disagree, and changes only at a save" with scenarios {
+  welsh = outline_of("a b c ch d dd e f ff g ng h i j l ll m n o p ph r rh s t th u w y")
+  towns = "Bala\nBangor\nBetws-y-coed\nLlanberis\nLlanelli\nLlangefni\nLlangollen\nLlanidloes\n"
+  misread = "Bangor\nBala\nBetws-y-coed\nLlangefni\nLlangollen\nLlanberis\nLlanelli\nLlanidloes\n"
+  scenarios.run(main, autostart: false, () => {
+    write_file("order.csv", order_table.encode(welsh))
+    write_file("towns.txt", towns)
+    workshop = start("{with_output} -t towns.txt")
+    press(workshop, "s", "Saved, with 2 problems left. Wrote 8 words to out.txt.")
+    expect read_file("out.txt") == misread
+
+    press(workshop, "=bangor = b a n g o r\r=llang = ll a n g\r", "agrees with 7 pairs")
+    expect read_file("out.txt") == misread
+    press(workshop, "s", "Saved. Wrote 8 words to out.txt.")
+    expect read_file("out.txt") == towns
+  })
+}
+
+test "quitting writes the output only if it saves" with scenarios {
+  scenarios.run(main, autostart: false, () => {
+    write_file("towns.txt", "Bala\nAber\n")
+    write_file("out.txt", "Aber\nBala\nConwy\n")
+    quit(start(with_output), "q")
+    quit(start(with_output), "Jqd")
+    expect read_file("out.txt") == "Aber\nBala\nConwy\n"
+    quit(start(with_output), "Jqs")
+    expect read_file("out.txt") == "Bala\nAber\n"
+  })
+}
+
+test "each save writes the words that were last read, though the order is the same" with scenarios {
+  scenarios.run(main, autostart: false, () => {
+    write_file("towns.txt", "Bala\n")
+    workshop = start(with_output)
+    press(workshop, "s", "Saved. Wrote 1 word to out.txt.")
+
+    write_file("towns.txt", "Bala\nAber\n")
+    press(workshop, "r", "read again")
+    expect read_file("out.txt") == "Bala\n"
+    press(workshop, "s", "Saved. Wrote 2 words to out.txt.")
+    expect read_file("out.txt") == "Aber\nBala\n"
+
+    write_file("towns.txt", "# Towns\n")
+    press(workshop, "rs", "Saved. Wrote 0 words to out.txt.")
+    expect read_file("out.txt") == ""
+  })
+}
+
+test "if someone else has created the table, the output waits for y" with scenarios {
+  scenarios.run(main, autostart: false, () => {
+    write_file("towns.txt", "Bala\nAber\n")
+    workshop = start(with_output)
+    write_file("order.csv", b_a)
+    press(workshop, "s", "Replace the table?")
+    press(workshop, "\x1b", "all keys")
+    expect read_file("out.txt") is none
+    press(workshop, "sy", "Saved. Wrote 2 words to out.txt.")
+    expect read_file("out.txt") == "Aber\nBala\n"
+  })
+}
+
+test "if the output can't be written on quitting, the order is saved and the workshop stays open"
+    with scenarios {
+  scenarios.run(main, autostart: false, () => {
+    write_file("towns.txt", "Bala\nAber\n")
+    workshop = start("order.csv -i towns.txt -o print/out.txt")
+    press(workshop, "Jqs", "Saved. print/out.txt wasn't written: no such file or folder")
+    expect screen(workshop).contains("order.csv  saved")
+    expect read_file("order.csv") is some(saved) and saved.starts_with(b_a)
+
+    scenarios.main_host().edit_disk(disk => disk.folders["print"] = true)
+    press(workshop, "s", "Saved. Wrote 2 words to print/out.txt.")
+    expect read_file("print/out.txt") == "Bala\nAber\n"
+  })
+}
+
+test "the notice names the output as it was given" with scenarios {
+  output = each("./out.txt", "print//../out.txt", "/here/out.txt", "enwau Môn.txt")
+  scenarios.run(main, autostart: false, () => {
+    scenarios.main_host().edit_disk(disk => disk.folders["print"] = true)
+    write_file("towns.txt", "Bala\n")
+    press(start("order.csv -i towns.txt --output '{output}'"), "s", "Wrote 1 word to {output}.")
+  })
+}
+
+test "--output needs --index" with scenarios {
+  arguments = each("order.csv -o out.txt", "order.csv --output out.txt -t towns.txt")
+  scenarios.run(main, autostart: false, () => {
+    outcome = scenarios.run_command(arguments)
+    expect outcome.exit_code == 2 and outcome.stderr.contains("--output needs --index")
+    expect read_file("out.txt") is none and read_file("order.csv") is none
+  })
+}
+
+test "--help has --output" with scenarios {
+  scenarios.run(main, autostart: false, () => {
+    expect scenarios.run_command("--help").stdout.contains("-o, --output FILE")
   })
 }
