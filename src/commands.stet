@@ -2,7 +2,7 @@
 import io
 import extra/term_ui as ui
 import ./app { App }
-import ./files { ChangedElsewhere, Paths }
+import ./files { ChangedElsewhere, OutputClash, Paths }
 
 // Returns whether the table was saved and any output was written. If not, the editor is told or
 // asked.
@@ -30,8 +30,12 @@ fn finish_saving(edit app: App, paths: Paths) -> Bool {
   app.mark_saved()
   output = paths.output else return true
   paths.write_index(app) catch e {
-    message = e.unquoted()
-    app.warn("{app.saved_message()} {output} wasn't written: {message.trim_prefix("{output}: ")}")
+    reason: Text = match e {
+      OutputClash(clash) => clash.message
+      io.Error(error) => error.unquoted().trim_prefix("{output}: ")
+    }
+
+    app.warn("{app.saved_message()} {output} wasn't written: {reason}")
     return false
   }
 

@@ -11,6 +11,13 @@ pub data Paths { table: Path, index: Path? = none, trusted: List<Path> = [], out
 // Someone else has changed the table since it was last read or saved.
 pub data ChangedElsewhere {}
 
+// The output would replace a file that the workshop reads.
+pub table OutputClash | message: Str {
+  order_table         | "it's the table"
+  index               | "it's the index's own file"
+  trusted_list        | "it's a trusted list"
+}
+
 pub fn Paths.read_lists(self) -> Lists {
   claim if succeeds { result.trusted.size == @trusted.size }
 
@@ -76,7 +83,14 @@ pub fn Paths.overwrite_table(self, letters: Outline) {
   io.update(@table, _ => order_table.encode(letters).into_bytes())
 }
 
+// Call this after saving the table, since a new one can't be recognized until it exists.
 pub fn Paths.write_index(self, app: App) {
   output = @output else panic("the command line has no --output")
+  if io.is_same_file(output, @table) { fail OutputClash.order_table }
+  if @index is some(path) and io.is_same_file(output, path) { fail OutputClash.index }
+  for path in @trusted {
+    if io.is_same_file(output, path) { fail OutputClash.trusted_list }
+  }
+
   io.save(output, index.as_text(app.index, app.lists.sample.words))
 }

@@ -470,6 +470,27 @@ test "if the output can't be written on quitting, the order is saved and the wor
   })
 }
 
+test "the output never replaces the table or a list" with scenarios {
+  (name, reason) = each(
+    ("order.csv", "it's the table"),
+    ("towns.txt", "it's the index's own file"),
+    ("atlas.txt", "it's a trusted list"),
+    ("guide.txt", "it's a trusted list"),
+  )
+  folder = each("", "./", "/here/")
+  is_new = each(false, true)
+  lists: List<Text> = ["towns.txt", "atlas.txt", "guide.txt"]
+  scenarios.run(main, autostart: false, () => {
+    if not is_new { write_file("order.csv", a_b) }
+    for list in lists { write_file(list, "# {list}\nBala\nAber\n") }
+    workshop = start("order.csv -i towns.txt -t atlas.txt -t guide.txt -o {folder}{name}")
+    press(workshop, "Jqs", "Saved. {folder}{name} wasn't written: {reason}")
+    quit(workshop, "q")
+    expect read_file("order.csv") is some(saved) and saved.starts_with(b_a)
+    for list in lists { expect read_file(list) == "# {list}\nBala\nAber\n" }
+  })
+}
+
 test "the notice names the output as it was given" with scenarios {
   output = each("./out.txt", "print//../out.txt", "/here/out.txt", "enwau Môn.txt")
   scenarios.run(main, autostart: false, () => {

@@ -4,6 +4,11 @@ import fcntl, os, pty, re, select, struct, termios, time
 ESCAPE = re.compile(rb"\x1b\[[0-9;?]*[a-zA-Z]")
 
 
+def read(path):
+    with open(path, encoding="utf-8", newline="") as file:
+        return file.read()
+
+
 def write(path, lines):
     with open(path, "w", encoding="utf-8") as file:
         file.writelines(line + "\n" for line in lines)
