@@ -29,17 +29,18 @@ pub fn overwrite(edit app: App, paths: Paths) {
 fn finish_saving(edit app: App, paths: Paths) -> Bool {
   app.mark_saved()
   output = paths.output else return true
-  paths.write_index(app) catch e {
+  paths.write_index(output.path, app) catch e {
     reason: Text = match e {
       OutputClash(clash) => clash.message
-      io.Error(error) => error.unquoted().trim_prefix("{output}: ")
+      io.Error(error) => error.unquoted().trim_prefix("{output.path}: ")
     }
 
-    app.warn("{app.saved_message()} {output} wasn't written: {reason}")
+    app.warn("{app.saved_message()} {output.name} wasn't written: {reason}")
     return false
   }
 
-  app.tell("{app.saved_message()} Wrote {app.index.size.with_noun("word", "words")} to {output}.")
+  words = app.index.size.with_noun("word", "words")
+  app.tell("{app.saved_message()} Wrote {words} to {output.name}.")
   true
 }
 

@@ -6,7 +6,15 @@ import ./order_table
 import ./outline { Outline }
 import ./word_list { WordList }
 
-pub data Paths { table: Path, index: Path? = none, trusted: List<Path> = [], output: Path? = none }
+pub data Paths {
+  table: Path,
+  index: Path? = none,
+  trusted: List<Path> = [],
+  output: Output? = none,
+}
+
+// Where the sorted index goes. `name` is as the editor gave it, which a Path doesn't always show.
+pub data Output { path: Path, name: Text }
 
 // Someone else has changed the table since it was last read or saved.
 pub data ChangedElsewhere {}
@@ -84,8 +92,7 @@ pub fn Paths.overwrite_table(self, letters: Outline) {
 }
 
 // Call this after saving the table, since a new one can't be recognized until it exists.
-pub fn Paths.write_index(self, app: App) {
-  output = @output else panic("the command line has no --output")
+pub fn Paths.write_index(self, output: Path, app: App) {
   if io.is_same_file(output, @table) { fail OutputClash.order_table }
   if @index is some(path) and io.is_same_file(output, path) { fail OutputClash.index }
   for path in @trusted {

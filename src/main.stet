@@ -7,7 +7,7 @@ import screen_io { ScreenIo }
 import terminal
 import extra/term_ui as ui
 import ./app { App }
-import ./files { Paths }
+import ./files { Output, Paths }
 import ./order_table
 import ./view
 
@@ -66,7 +66,7 @@ fn main() -> u8 {
     table: options.table.path(),
     index: options.index?.path(),
     trusted: options.trusted.map(file => file.path()),
-    output: options.output?.path(),
+    output: options.output.map(file => Output { path: file.path(), name: file.text() }),
   }
 
   var app = App.new(paths.read_table(), paths.read_lists()) catch e {

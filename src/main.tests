@@ -492,7 +492,8 @@ test "the output never replaces the table or a list" with scenarios {
 }
 
 test "the notice names the output as it was given" with scenarios {
-  output = each("./out.txt", "print//../out.txt", "/here/out.txt", "enwau Môn.txt")
+  output =
+    each("./out.txt", "print/./out.txt", "print//../out.txt", "/here/out.txt", "enwau Môn.txt")
   scenarios.run(main, autostart: false, () => {
     scenarios.main_host().edit_disk(disk => disk.folders["print"] = true)
     write_file("towns.txt", "Bala\n")
