@@ -1,7 +1,10 @@
 import system { FakeDisk }
+import ./app { Lists }
+import ./files { Output }
 import ./notation { outline_of }
 import ./order_table
 import ./outline { Outline }
+import ./word_list
 
 with Fs, Disk, FileInfo, FileControl = FakeDisk.new()
 
@@ -68,4 +71,39 @@ test "undoing after a save that failed doesn't call the old order saved if it's 
   _ = save(edit app, Paths { table: "order.csv" })
   app.undo()
   expect app.has_unsaved_changes() or is_in_table(first)
+}
+
+test "whichever change to the disk fails, the notice says what was saved and what was written" {
+  is_replacing = each(false, true)
+  first = outline_of("a b")
+  Fs.files["order.csv"] = order_table.encode(first).into_bytes()
+  Fs.files["out.txt"] = concat(["Conwy\n"])
+  paths = Paths { table: "order.csv", output: Output { path: "out.txt", name: "out.txt" } }
+  var app = App.new(first, Lists { sample: word_list.parse("towns.txt", "Aber\nBala\n") })
+  app.move(:down)
+
+  Fs.failing_changes = [each(0..20)]
+  if is_replacing {
+    overwrite(edit app, paths)
+  } else {
+    may_quit = save(edit app, paths)
+    expect may_quit == (app.notice is :done(_))
+  }
+
+  written = Fs.files["out.txt"].utf8_lossy()
+  match app.notice {
+    :warning(message) if message.starts_with("Not saved: ") =>
+      expect written == "Conwy\n" and app.has_unsaved_changes()
+    :warning(message) => {
+      expect message.starts_with("Saved. out.txt wasn't written: ")
+      expect is_in_table(app.outline) and not app.has_unsaved_changes()
+
+      // The last step to fail may be the sync, when the new file is already in place.
+      expect written == "Conwy\n" or written == "Bala\nAber\n"
+    }
+    else => {
+      expect app.notice == :done("Saved. Wrote 2 words to out.txt.")
+      expect is_in_table(app.outline) and written == "Bala\nAber\n"
+    }
+  }
 }

@@ -470,6 +470,47 @@ test "if the output can't be written on quitting, the order is saved and the wor
   })
 }
 
+test "whatever fails during a save, the output is whole, and is only new if the table is"
+    with scenarios {
+  scenarios.run(main, autostart: false, () => {
+    write_file("order.csv", a_b)
+    write_file("towns.txt", "Bala\nAber\n")
+    write_file("out.txt", "Conwy\n")
+    workshop = start(with_output)
+    press(workshop, "J", "unsaved changes")
+    simulate(() => {
+      workshop.type_text("s")
+      scenarios.wait(1s)
+    })
+
+    was_confirmed = screen(workshop).contains("Wrote")
+    scenarios.power_loss()
+    if read_file("out.txt") == "Bala\nAber\n" {
+      expect read_file("order.csv") == b_a
+    } else {
+      expect read_file("out.txt") == "Conwy\n" and not was_confirmed
+    }
+  })
+}
+
+test "when two editors save at once, the output has the order that's in the table" with scenarios {
+  scenarios.run(main, autostart: false, () => {
+    write_file("order.csv", a_b)
+    write_file("towns.txt", "Bala\nAber\n")
+    editors = [start(with_output), start(with_output)]
+    press(editors[0], "J", "unsaved changes")
+    press(editors[1], "ax\r", "unsaved changes")
+    simulate(only: [], () => {
+      for editor in editors { editor.type_text("s") }
+      scenarios.wait(10s)
+    })
+
+    expected = if read_file("order.csv") == b_a { "Bala\nAber\n" } else { "Aber\nBala\n" }
+    expect read_file("out.txt") == expected
+    expect editors.count(editor => screen(editor).contains("Wrote 2 words")) == 1
+  })
+}
+
 test "the output never replaces the table or a list" with scenarios {
   (name, reason) = each(
     ("order.csv", "it's the table"),
