@@ -2,11 +2,12 @@
 """Runs the built program on 100,000 names, as the index and as two trusted lists.
 
 One list is sorted here, independently of the program. The other is shuffled, which makes about as
-many circles as there can be. The names are typed with capitals, and with every kind of apostrophe
-and space. Then they're sorted again, with 200 readings.
+many circles as there can be. The names are typed with capitals, with accents of their own, and with
+every kind of apostrophe and space. Then they're sorted again, with 200 readings. Both times, the
+output has to have every name as it was typed.
 """
 import itertools, random, re
-from workshop import Workshop, write
+from workshop import Workshop, read, write
 
 FAMILIES = [family.split("/") for family in
             "a/â b c ch d dd e/ê f ff g ng h i/î j l ll m n o/ô p ph r rh s t th u w/ŵ y/ŷ".split()]
@@ -21,7 +22,8 @@ def sort_key(name):
 
 
 def typed(name):
-    ways = {"'": "'\u2019\u2018\u02bc\u02bb", " ": " \u00a0\u202f", "ı": "ıI", "i": ["i", "İ", "I\u0307"]}
+    ways = {"'": "'\u2019\u2018\u02bc\u02bb", " ": " \u00a0\u202f", "ı": "ıI", "i": ["i", "İ", "I\u0307"],
+            "â": ["â", "a\u0302"]}
     first = "İ" if name[0] == "i" else name[0].upper()
     return first + "".join(random.choice(ways.get(char, char)) for char in name[1:])
 
@@ -31,14 +33,23 @@ names = ["".join(random.choices(list(PLACES), k=random.randint(3, 12))).strip() 
          for _ in range(100_000)]
 table = ["position,variant,spelling"] + [f"{p},{v},{spelling}" for spelling, (p, v) in PLACES.items()]
 write("order.csv", table)
-write("shuffled.txt", map(typed, names))
+typed_names = [typed(name) for name in names]
+write("shuffled.txt", typed_names)
 write("sorted.txt", map(typed, sorted(names, key=sort_key)))
 
-workshop = Workshop("order.csv", "-i", "shuffled.txt", "-t", "sorted.txt")
+
+def published(key):
+    places = sorted(range(len(names)), key=lambda at: key(names[at]))
+    return "".join(typed_names[at] + "\n" for at in places)
+
+
+workshop = Workshop("order.csv", "-i", "shuffled.txt", "-t", "sorted.txt", "-o", "out.txt")
 workshop.press("", "agrees with 99,999 pairs")
 workshop.press("J", "a must come before b")
 workshop.press("K", "agrees with 99,999 pairs")
+workshop.press("s", "Saved. Wrote 100,000 words to out.txt.")
 workshop.quit()
+assert read("out.txt") == published(sort_key)
 
 workshop = Workshop("order.csv", "-i", "shuffled.txt", "-t", "sorted.txt", "-t", "shuffled.txt")
 workshop.press("", "The lists demand a circle")
@@ -65,10 +76,11 @@ table += [f",,{spelling},{' '.join(its_parts)}" for spelling, its_parts in readi
 write("order.csv", table)
 write("sorted.txt", map(typed, sorted(names, key=key_with_readings)))
 
-workshop = Workshop("order.csv", "-i", "shuffled.txt", "-t", "sorted.txt")
+workshop = Workshop("order.csv", "-i", "shuffled.txt", "-t", "sorted.txt", "-o", "out.txt")
 workshop.press("", "agrees with 99,999 pairs")
 workshop.press("J", "a must come before b")
 workshop.press("Ks", "Saved.")
 workshop.quit()
+assert read("out.txt") == published(key_with_readings)
 with open("order.csv", encoding="utf-8") as saved:
     assert saved.read().splitlines() == table
