@@ -7,6 +7,17 @@ import ./files { ChangedElsewhere, OutputClash, Paths }
 // Returns whether the table was saved and any output was written. If not, the editor is told or
 // asked.
 pub fn save(edit app: App, paths: Paths) -> Bool {
+  // The index is written only after the table is saved, and always then, if there's an output.
+  claim before Paths.write_index(_, _, written) {
+    paths.output is not none and Paths.save_table(letters: written.outline) returned _
+  }
+
+  claim result
+    == (Paths.save_table returned _ and (paths.output is none or Paths.write_index returned _))
+  claim if paths.output is not none {
+    after Paths.save_table returned _ { Paths.write_index called }
+  }
+
   paths.save_table(app.outline, app.saved) catch e {
     app.mark_not_saved()
     match e {
@@ -21,6 +32,14 @@ pub fn save(edit app: App, paths: Paths) -> Bool {
 }
 
 pub fn overwrite(edit app: App, paths: Paths) {
+  claim before Paths.write_index(_, _, written) {
+    paths.output is not none and Paths.overwrite_table(letters: written.outline) returned _
+  }
+
+  claim if paths.output is not none {
+    after Paths.overwrite_table returned _ { Paths.write_index called }
+  }
+
   paths.overwrite_table(app.outline) catch e { return not_saved(edit app, e) }
   _ = finish_saving(edit app, paths)
 }

@@ -93,6 +93,23 @@ pub fn Paths.overwrite_table(self, letters: Outline) {
 
 // Call this after saving the table, since a new one can't be recognized until it exists.
 pub fn Paths.write_index(self, output: Path, app: App) {
+  claim never uses files except [files.read, io.save]
+  claim if succeeds { io.save returned _ }
+
+  // What's written is the index that's on the screen, which has each word once, in order.
+  claim before io.save(path, contents, _) {
+    identical(path, output)
+      and contents == index.as_text(app.index, app.lists.sample.words).bytes
+      and index.is_sorted(app.index, app.outline, app.lists.sample.words)
+  }
+
+  // It isn't written over the table or a list.
+  claim before io.save(path, _, _) {
+    io.is_same_file(path, @table) returned false
+      and (if @index is some(list) { io.is_same_file(path, list) returned false })
+      and every list in @trusted { io.is_same_file(path, list) returned false }
+  }
+
   if io.is_same_file(output, @table) { fail OutputClash.order_table }
   if @index is some(path) and io.is_same_file(output, path) { fail OutputClash.index }
   for path in @trusted {

@@ -50,6 +50,8 @@ pub fn sort_again(letters: Outline, sample: [Word], before: [Entry]) -> List<Ent
 
 // The index as it's published, with each word on a line of its own.
 pub fn as_text(entries: [Entry], sample: [Word]) -> Text {
+  claim result.bytes == entries.flat_map(entry => sample[entry.word].text.bytes + [u8('\n')])
+
   var text = ""
   for entry in entries { text.add("{sample[entry.word].text}\n") }
   text

@@ -7,6 +7,7 @@ import screen_io { ScreenIo }
 import terminal
 import extra/term_ui as ui
 import ./app { App }
+import ./commands
 import ./files { Output, Paths }
 import ./order_table
 import ./view
@@ -36,6 +37,8 @@ claim never uses files except [
 ]
 
 claim never uses Paths.overwrite_table except [view.show]
+
+claim never uses Paths.write_index except [commands.save, commands.overwrite]
 
 // How long the program has to finish after a signal such as SIGTERM.
 const time_to_stop = 5s
