@@ -4,12 +4,17 @@ import extra/term_ui as ui
 import ./app { App }
 import ./files { ChangedElsewhere, OutputClash, Paths }
 
+// Whether the index is being written where the command line said, knowing of its other files.
+spec fn is_output(paths: Paths, given: Paths, path: Path) -> Bool {
+  identical(given, paths) and paths.output is some(output) and identical(path, output.path)
+}
+
 // Returns whether the table was saved and any output was written. If not, the editor is told or
 // asked.
 pub fn save(edit app: App, paths: Paths) -> Bool {
   // The index is written only after the table is saved, and always then, if there's an output.
-  claim before Paths.write_index(_, _, written) {
-    paths.output is not none and Paths.save_table(letters: written.outline) returned _
+  claim before Paths.write_index(given, path, written) {
+    is_output(paths, given, path) and Paths.save_table(letters: written.outline) returned _
   }
 
   claim result
@@ -32,8 +37,8 @@ pub fn save(edit app: App, paths: Paths) -> Bool {
 }
 
 pub fn overwrite(edit app: App, paths: Paths) {
-  claim before Paths.write_index(_, _, written) {
-    paths.output is not none and Paths.overwrite_table(letters: written.outline) returned _
+  claim before Paths.write_index(given, path, written) {
+    is_output(paths, given, path) and Paths.overwrite_table(letters: written.outline) returned _
   }
 
   claim if paths.output is not none {

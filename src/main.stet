@@ -38,6 +38,9 @@ claim never uses files except [
 
 claim never uses Paths.overwrite_table except [view.show]
 
+// The table and the index are only written by the commands that write them together.
+claim never uses Paths.save_table except [commands.save]
+claim never uses Paths.overwrite_table except [commands.overwrite]
 claim never uses Paths.write_index except [commands.save, commands.overwrite]
 
 // How long the program has to finish after a signal such as SIGTERM.
