@@ -1,17 +1,19 @@
 # Alphabet Order Workshop
-A full-screen terminal program for working out a language's sorting order. You arrange its letters in an outline, including letters of several keystrokes such as `ch`, and nest variants such as `â` under the letters that they sort with. A reading such as `ß = s s` makes a spelling sort as other letters. After each change, a sample index is sorted again, and lists that you trust show which placements are wrong. The finished order is saved as a table.
+A full-screen terminal program for working out a language's sorting order. You arrange its letters in an outline, including letters of several keystrokes such as `ch`, and nest variants such as `â` under the letters that they sort with. A reading such as `ß = s s` makes a spelling sort as other letters. After each change, a sample index is sorted again, and lists that you trust show which placements are wrong. The finished order is saved as a table, and the sorted index can be written out with it.
 
     stet build
-    tmp/main TABLE [--index FILE] [--trusted FILE]...
+    tmp/main TABLE [--index FILE] [--trusted FILE]... [--output FILE]
 
-TABLE is opened if it's there, and otherwise you start from a to z. The other files are UTF-8, with a word or a name on each line. Blank lines and lines that begin with `#` are skipped. The index may be in any order, and each trusted list is in the order that readers expect.
+TABLE is opened if it's there, and otherwise you start from a to z. The index and the trusted lists are UTF-8, with a word or a name on each line. Blank lines and lines that begin with `#` are skipped. The index may be in any order, and each trusted list is in the order that readers expect.
+
+With `--output FILE`, or `-o FILE`, each save of the table also writes the sorted index to FILE, even while the trusted lists disagree. It needs `--index`. FILE is created or replaced without asking, and is never left half written. It's UTF-8, with each name as it was typed, in the order on the screen, on a line that ends with LF.
 
 ## Try it
 This draft of the Welsh alphabet has two mistakes.
 
     cd examples/welsh
     cp draft.csv ../../tmp/welsh.csv
-    ../../tmp/main ../../tmp/welsh.csv -i places.txt -t atlas.txt -t dictionary.txt
+    ../../tmp/main ../../tmp/welsh.csv -i places.txt -t atlas.txt -t dictionary.txt -o ../../tmp/places.txt
 
 ```
 ╭ Trusted lists: 2 problems ───────────────────────────────╮
@@ -26,17 +28,18 @@ This draft of the Welsh alphabet has two mistakes.
 
 1. No move can mend the circle, because a letter is missing. Select `l`, press `a`, type `ll` and press Enter.
 2. Select `ng`, and press `K` until it's above `h`.
-3. The lists now agree. Press `s` to save, and `q` to quit.
+3. The lists now agree. Press `s` to save the table and write the 30 sorted names to tmp/places.txt, and `q` to quit.
 
 ## Readings
 A reading is a listed spelling with no place of its own. It sorts as its parts, which are one or more of the outline's letters or variants.
 
 The `ng` in Bangor and Llangefni is n and g. So the right Welsh alphabet, which you saved above, puts Bangor ahead of Bala, and shows the circle n < ng < n.
 
-    ../../tmp/main ../../tmp/welsh.csv -i towns.txt -t towns.txt
+    ../../tmp/main ../../tmp/welsh.csv -i towns.txt -t towns.txt -o ../../tmp/towns.txt
 
 1. Press `=`, type `bangor = b a n g o r` and press Enter. Only the circle is left.
 2. Add `llang = ll a n g` in the same way. The list now agrees, and the index shows Llangefni as (ll·a·n·g)·e·f·n·i.
+3. Press `s`, and tmp/towns.txt has the names in the trusted order.
 
 A reading may match more words than you meant: `ngor = n g o r` mends Bangor, but misreads angor. So if a letter that came from a reading decides a misplaced or circular pair, a line under the pair gives that reading.
 
@@ -52,7 +55,7 @@ A reading may match more words than you meant: `ngor = n g o r` mends Bangor, bu
 | `u` `U` | Undo; redo |
 | Enter, `g` | On a problem: show all of its word pairs; go to its letter |
 | `r` | Read the word lists again, after you've edited them |
-| `s` `q` `?` | Save; quit; list the keys |
+| `s` `q` `?` | Save, and write any output; quit; list the keys |
 
 ## The table
 It's CSV, with a row for each spelling. `variant` is 0 for a letter itself.
@@ -91,7 +94,9 @@ NOTES.md says what happens to characters that aren't listed.
 - A reading can't be confined to the start of a word. It matches anywhere.
 - A part can't contain a space.
 - Closing the window loses unsaved work. There's no recovery file or backup.
-- If the table's folder is missing, that's reported at the first save. You can make the folder and save again.
+- If the table's folder or the output's is missing, that's reported at the first save. You can make the folder and save again.
+- The output isn't written if it's the table, the index's own file or a trusted list. The table is still saved.
+- The output can't be a pipe. A device such as /dev/tty is written directly, so it may get only a part.
 - A list can't come from standard input, but it may be given as `<(command)`.
 
 ## What's proved
@@ -119,8 +124,11 @@ The proofs are about calls that return, so they don't rule out a panic. They rel
 These proofs begin with the words as they were read, and end before the screen. Passing on each file that the command line names, finding its words, finding the readings to give under a pair, and drawing the results are only tested.
 
 **Saving**
-- Files are written only by saving the table and by replacing it, and it's only replaced on the key `y`.
+- Files are written only by saving the table, by replacing it and by writing the output. The table is only replaced on the key `y`.
 - A save goes ahead only if it finds no file, or a valid table with either the order that it's saving or the one that it was told was last seen. Remembering that order, what a save writes, and when the order is called saved, are only tested.
+- If there's an output, the program tries to write it each time that the table has been saved or replaced, and at no other time.
+- What it writes is each word of the index once, in the order that was just saved, with LF after each and nothing else. That no word contains a line break, that the file is never left half written, and the notice, are only tested.
+- The output is only written after the system has said that it's not the same file as the table, the index or any trusted list.
 
 Saves by two workshops take turns. If another program writes the table in the instant between a save's last look and its end, that change can still be lost.
 
@@ -128,5 +136,6 @@ Saves by two workshops take turns. If another program writes the table in the in
 - The index's order, the pairs that are blamed and the circles are also compared with a model that tries every order of a small alphabet, and the circles with a second one on a to z. Editing, undo and redo are compared with a third, which has readings too.
 - How names are read is compared with a model of the rules under "The table", with and without readings, through edits, undo and redo. That covers the index, the splits on the screen and the pairs that are blamed.
 - A saved table opens as the same order, with the same readings. Saving is tested with crashes, disk faults, two editors at once, and files that someone else has created, changed or damaged.
+- The output is tested with power cuts, disk faults, two editors at once, links and a missing folder. For 100,000 names, it's compared byte for byte with an independent sort.
 - Reading the lists is tested with every kind of line break, and `r` with files, links and pipes.
 - The screen and its keys are tested with examples and with random keys, and by scrolling through long lists of words, problems and pairs. With 100,000 names in the index and as many in a trusted list, a move takes about half a second, or about four times that with 200 readings.
