@@ -130,7 +130,7 @@ These proofs begin with the words as they were read, and end before the screen. 
 - What it writes is each word of the index once, in the order that was just saved, with LF after each and nothing else. That no word contains a line break, that the file is never left half written, and the notice, are only tested.
 - The output is only written after the system has said that it's not the same file as the table, the index or any trusted list.
 
-Saves by two workshops take turns. If another program writes the table in the instant between a save's last look and its end, that change can still be lost.
+Saves by two workshops take turns. If another program writes the table in the instant between a save's last look and its end, that change can still be lost. Their outputs don't take turns: if two write the same file, it's the whole index of whichever finished last.
 
 ## What's only tested
 - The index's order, the pairs that are blamed and the circles are also compared with a model that tries every order of a small alphabet, and the circles with a second one on a to z. Editing, undo and redo are compared with a third, which has readings too.
