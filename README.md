@@ -100,37 +100,37 @@ NOTES.md says what happens to characters that aren't listed.
 - A list can't come from standard input, but it may be given as `<(command)`.
 
 ## What's proved
-The proofs are about calls that return, so they don't rule out a panic. They rely on the claims of Stet's own libraries, such as its sort and its graph search.
+The proofs begin with the words and the table as they were last read, and end before the screen. So these are only tested: passing on each file that the command line names, finding its words or its rows, turning a key or what was typed into an edit, and drawing the results. The proofs don't rule out a panic, and they rely on the claims of Stet's own libraries, such as its sort and its graph search.
 
 **Splitting and sorting**
-- Splitting covers the whole word, and takes the longest listed letter, variant or reading that matches at each step, however the word's apostrophes and spaces were typed. If none matches, it takes one character, and doesn't make it plain. The index and the trusted lists use the same split.
-- A word is compared by all of its pieces, however many it has, apart from unlisted characters that are skipped. Which characters those are, and putting the word in lower case beforehand, with its rule for `I`, are only tested.
+- Splitting covers the whole word, and at each step takes the longest listed letter, variant or reading that matches. If none matches, it takes one character as unlisted. The index and the trusted lists use the same split.
+- A plain apostrophe or space in a spelling also matches the kinds given under "The table", and no others. So it doesn't match a backtick or `´`.
+- A word is compared by all of its pieces, apart from unlisted characters that are skipped. Which characters are skipped is only tested. So is preparing the word: joining its accents and putting it in lower case, with the rule for `I`.
 - A reading counts as exactly its parts, in their order, wherever they now are in the outline.
 - Two words are compared by their base letters in dictionary order, and by their variants only if the base letters match throughout.
 - The index has each word of the sample once, in that order, and words that tie are in their file's order.
 
 **The outline**
 - It never lists a spelling twice, even as a reading. Every variant has a letter, and every part of every reading is a listed letter or variant.
-- A reading is accepted exactly when its spelling is new and its parts are letters or variants, and it goes last. Deleting a letter or a variant is refused exactly when it's a part. Changing the letters leaves the readings as they were, and the reverse. Making a reading out of what was typed or is in the table is only tested.
-- Moving, nesting and unnesting lose no spelling, and deleting removes only the one that was chosen. Adding puts in all the new spellings or none, and leaves the other rows as they were. Where a row lands, that a new letter or variant is accepted, and undo and redo, are only tested.
+- A reading is accepted exactly when its spelling is new and its parts are letters or variants, and it goes last. Deleting a letter or a variant is refused exactly when it's a part of a reading. Changing the letters leaves the readings as they were, and the reverse.
+- Moving, nesting and unnesting lose no spelling, and deleting removes only the one that was chosen. The order and the nesting that they leave are only tested, and so are undo and redo.
+- Adding puts in all the new spellings or none, and leaves the other rows as they were. That a new spelling is accepted, and where it goes, are only tested.
 
 **The trusted lists**
-- If the check finds no problem, no word of a list sorts ahead of any word before it.
-- Each pair of neighbors that disagrees with the outline is in some problem. A pair that's blamed on a misplacement or on a word's own beginning really disagrees. That a letter is only called unlisted when it decides the pair is only tested.
-- If pairs of neighbors demand a circle of listed letters, of any length, then a circle is among the problems, and none of its steps is called a plain misplacement. Words aren't compared across a pair that an unlisted letter decides, so a circle or a misplacement may stay hidden until that letter is listed.
-- Each step of a circle has at least one pair from the lists, and its pairs really make that demand. That the steps join up is checked at run time. That the circle is the shortest is only tested.
+- If the check finds no problem, no word of a list sorts ahead of any word before it. Words that tie agree in either order, so the index may have them the other way around.
+- Each pair of neighbors that disagrees with the outline is in some problem. A pair really disagrees if it's shown as a misplacement, or as a word that's listed before its own beginning. That an unlisted letter is only blamed for pairs that it decides is only tested. So is finding the readings to give under a pair.
+- If pairs of neighbors demand a circle of listed letters, of any length, then a circle is among the problems, and none of those demands is called a plain misplacement. Words aren't compared across a pair that an unlisted letter decides, so a circle or a misplacement may stay hidden until that letter is listed.
+- Each step of a circle has at least one pair from the lists, and its pairs really make that demand. That the steps join up is checked for each circle as it's found. That the circle is the shortest is only tested.
 - After any change, undo or `r`, the index and the problems are those of the current outline and lists.
 
-These proofs begin with the words as they were read, and end before the screen. Passing on each file that the command line names, finding its words, finding the readings to give under a pair, and drawing the results are only tested.
-
 **Saving**
-- Files are written only by saving the table, by replacing it and by writing the output. The table is only replaced on the key `y`.
-- A save goes ahead only if it finds no file, or a valid table with either the order that it's saving or the one that it was told was last seen. Remembering that order, what a save writes, and when the order is called saved, are only tested.
-- If there's an output, the program tries to write it each time that the table has been saved or replaced, and at no other time.
-- What it writes is each word of the index once, in the order that was just saved, with LF after each and nothing else. That no word contains a line break, that the file is never left half written, and the notice, are only tested.
-- The output is only written after the system has said that it's not the same file as the table, the index or any trusted list.
+- The program writes files only to save the table and to write the output.
+- Unless you press `y`, a save goes ahead only if there's no file, or the file is a valid table with either the order that you're saving or the one that you last opened or saved. Remembering that order, what's written to the table, and when the order is called saved, are only tested.
+- With `--output`, the program tries to write the output after each successful save, including one by `y`, and at no other time.
+- The output has each word of the index once, in the order that was just saved, with LF after each and nothing else. Those are the words that were last read, so press `r` first if you've edited the index's file. That no word contains a line break, that the output is never left half written, and the notice, are only tested.
+- The output is only written after the system has said that it's not the same file as the table, the index or any trusted list. That doesn't protect a file that you give through `<(command)`.
 
-Saves by two workshops take turns. If another program writes the table in the instant between a save's last look and its end, that change can still be lost. Their outputs don't take turns: if two write the same file, it's the whole index of whichever finished last.
+Saves by two workshops take turns. But if another program writes the table in the instant between a save's last look and its end, that change can still be lost. Outputs don't take turns: if two workshops write the same file, it has the whole index of whichever finished last.
 
 ## What's only tested
 - The index's order, the pairs that are blamed and the circles are also compared with a model that tries every order of a small alphabet, and the circles with a second one on a to z. Editing, undo and redo are compared with a third, which has readings too.
