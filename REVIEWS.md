@@ -40,3 +40,39 @@ All of it was on the built program, in a terminal.
 - **The output.** A folder, a missing folder, a pipe, a full device, a loop of links, a hard link to the index, other paths to the table, and a file with its own permissions.
 - **Editing.** Two workshops on one table, with Escape, `y`, and then undoing and saving again. Pastes, bursts of keys, keys under each dialog, 40 runs of random keys and clicks, a screen of 40 by 10, Ctrl-Z and four signals.
 - **Size.** A million names, 11,172 letters, a name of a million characters, and a problem with 100,000 pairs. Starting or moving took under 3 seconds for each. Circles of 26, 85 and 250 letters can be read at 80 by 24, though the last shows only one pair at a time.
+
+## 2027-01-08, at 41ff3c3
+A second review of the same code, which looked where the first didn't. The bug above is still open. There's one more, which also needs a large index. I found no wrong order, false problem, damaged file or panic.
+
+### Bug: while moves are waiting, Escape and the key after it are lost, which can discard the order
+**Input.** Use the files that test/large.py leaves behind, and run `tmp/main order.csv -i shuffled.txt -t sorted.txt`. Hold `J` for 5 presses, which take about 5 seconds to catch up. Meanwhile, type either of these, with a whole second between the keys.
+
+1. `q`, Escape, ↓, `d`. That is: start to quit, go back, and delete the next row.
+2. Escape, `s`.
+
+**The right answer.** In 1, Escape closes "Save before quitting?", which offers `escape go back`, and the workshop stays open with its unsaved order. In 2, the table is saved, since README.md says that `s` saves. Both happen with the same keys and timing if the lists have 30 names.
+
+**What it did.** In 1, the question stayed open and took `d` as `discard`. The program exited with 0, and neither saved nor printed the table, so all the work since the last save was lost. That happened 3 times out of 3. In 2, nothing was saved, and there was no notice, though the title still said `unsaved changes`.
+
+Both also fail with no readings, after 10 presses of `J`. Escape is lost in the same way in the list of keys and in "Add letters", where later keys become text. `s` by itself works, and so does Ctrl-C in place of Escape.
+
+### For the owner to decide
+I saw each of these too. None breaks a rule. The numbers go on from the list above.
+
+12. **Saving on quitting can empty the output without a word.** If the command fails in `-i <(command) -o out.txt`, the index has 0 words. Then a move, `q` and `s` empty yesterday's out.txt and exit with 0, and no notice is seen. Should an empty index ask first?
+13. **An empty trusted list isn't pointed out.** Beside one good list, it still gives `✓ The order agrees`.
+14. **A pasted reading can move names that don't contain it.** In Uzbek, add `ng‘ = n g'` with the curly apostrophe from a name. That apostrophe then stops matching `o'` and `g'` everywhere, so O‘rtaovul goes from after Zomin to under `o`. It's README.md's rule, but the dialog doesn't warn of it.
+15. **A Turkish reading that's typed with `I` misses its own name.** `Iraq = ı r a k` is accepted as `iraq`, while the name Iraq is read as `ıraq`.
+16. **An invisible character can misplace a name, with no `?`.** With a soft hyphen or a zero-width space after its C, Chwilog sorts ahead of Conwy. A line with only a zero-width space is published as a name, and so is a comment that follows a left-to-right mark.
+17. **A listed `-` matches no other hyphen.** With `-` first, Pen-y-bont precedes Penarth, but follows it if it's typed with no-break hyphens or en dashes. Likewise, a listed space doesn't match a thin space or a tab.
+18. **A table that's damaged from outside goes unnoticed.** Cut short at a row, or in a reading's parts, it opens as a smaller order. If it's deleted after a save, `q` quits without asking, and the order is gone.
+19. **Each press of `J` or `K` sorts everything again.** With test/large.py's files, moving a letter 20 places took 22 seconds. With 100,000 names and 1,000 readings, one move took 4 seconds, and with 5,000 it took 22.
+
+### What I tried
+All of it was on the built program, in a terminal.
+
+- **The problems on the screen.** After each of 1,500 random edits, undos and reloads, I compared the screen and the output with a separate model. The order, splits, marks, misplacements, circles, unlisted letters and line numbers all matched.
+- **Permissions.** A table, an output or a folder that can't be written, and a table or a list that can't be read. Each failure was reported, and the file was left as it was.
+- **Files.** Folders and links that were replaced while in use, a table that's a dangling link or becomes a folder or a pipe, names of 255 bytes or not in UTF-8, a limit on file size, and 25 kills during saves.
+- **The terminal.** 30,000 random keys, clicks, reloads and resizes, down to no rows or columns. Redrawing wide and accented text. SIGTERM under a dialog, and Ctrl-Z followed by `kill`, `bg` or `fg`.
+- **Size.** 75,000 problems on 2,000 letters, where a move took 13 seconds. 500 trusted lists, 200,000 tied names, and a letter with 200,000 accents.
