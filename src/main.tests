@@ -532,6 +532,64 @@ test "the output never replaces the table or a list" with scenarios {
   })
 }
 
+const x_y = "position,variant,spelling\n1,0,x\n2,0,y\n"
+const over_their_table = "order.csv -i towns.txt -o theirs.csv"
+const holds_a_table = "theirs.csv wasn't written: it holds a table"
+
+test "the output doesn't replace someone else's table, whenever that was put there" with scenarios {
+  when = each("before the start", "after the start", "after a save")
+  is_saved_by_y = each(false, true)
+  scenarios.run(main, autostart: false, () => {
+    write_file("towns.txt", "Bala\nAber\n")
+    if when == "before the start" { write_file("theirs.csv", x_y) }
+    workshop = start(over_their_table)
+    if when == "after a save" { press(workshop, "s", "Wrote 2 words") }
+    if when != "before the start" { write_file("theirs.csv", x_y) }
+    if is_saved_by_y { write_file("order.csv", only_b) }
+
+    press(workshop, if is_saved_by_y { "sy" } else { "s" }, "Saved. {holds_a_table}")
+    expect screen(workshop).contains("order.csv  saved") and read_file("theirs.csv") == x_y
+    expect read_file("order.csv") is some(saved) and saved.starts_with(a_b)
+
+    scenarios.main_host().edit_disk(disk => _ = disk.files.swap_remove("theirs.csv"))
+    press(workshop, "s", "Saved. Wrote 2 words to theirs.csv.")
+    expect read_file("theirs.csv") == "Aber\nBala\n"
+  })
+}
+
+test "a file is kept from the output if it begins with a table's heading" with scenarios {
+  theirs = each(
+    two_readings,
+    "\u{feff}position,variant,spelling\r\n1,0,x\r\n",
+    "\"position\",\"variant\",\"spelling\"\n1,0,x\n",
+    "position,variant,spelling",
+    "position,variant,spelling\n1,0,x\n7,0\n",
+  )
+  scenarios.run(main, autostart: false, () => {
+    write_file("towns.txt", "Bala\nAber\n")
+    write_file("theirs.csv", theirs)
+    press(start(over_their_table), "s", holds_a_table)
+    expect read_file("theirs.csv") == theirs
+  })
+}
+
+const files_that_are_not_tables: List<List<u8>> = [
+  [],
+  concat(["Aber\nBala\nConwy\n"]),
+  concat(["name,county\nBala,Gwynedd\n"]),
+  concat(["Bala\nM", [0xf4], "n\n"]),
+]
+
+test "any other file is replaced by the output without asking" with scenarios {
+  before = files_that_are_not_tables[each(0..files_that_are_not_tables.size)]
+  scenarios.run(main, autostart: false, () => {
+    write_file("towns.txt", "Bala\nAber\n")
+    write_file("out.txt", before)
+    press(start(with_output), "s", "Saved. Wrote 2 words to out.txt.")
+    expect read_file("out.txt") == "Aber\nBala\n"
+  })
+}
+
 test "the notice names the output as it was given" with scenarios {
   output =
     each("./out.txt", "print/./out.txt", "print//../out.txt", "/here/out.txt", "enwau Môn.txt")

@@ -12,16 +12,18 @@ def start(output):
 
 write("towns.txt", ["# Towns", "Bala", "Aber"])
 write("atlas.txt", ["Conwy"])
+write("theirs.csv", ["position,variant,spelling", "1,0,x"])
 
 # The table doesn't exist until the first of these saves.
 for target, reason in [("order.csv", "it's the table"), ("towns.txt", "it's the index's own file"),
-                       ("atlas.txt", "it's a trusted list")]:
+                       ("atlas.txt", "it's a trusted list"), ("theirs.csv", "it holds a table")]:
     os.symlink(target, f"{target}.link")
     workshop = start(f"{target}.link")
     workshop.press("s", f"Saved. {target}.link wasn't written: {reason}")
     workshop.quit()
 assert read("order.csv").startswith("position,variant,spelling\n1,0,a\n2,0,b\n")
 assert read("towns.txt") == "# Towns\nBala\nAber\n" and read("atlas.txt") == "Conwy\n"
+assert read("theirs.csv") == "position,variant,spelling\n1,0,x\n"
 
 os.symlink("published.txt", "out.txt")
 workshop = start("out.txt")
