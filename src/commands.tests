@@ -1,3 +1,4 @@
+import file_details
 import system { FakeDisk }
 import ./app { Lists }
 import ./files { Output }
@@ -106,4 +107,81 @@ test "whichever change to the disk fails, the notice says what was saved and wha
       expect is_in_table(app.outline) and written == "Bala\nAber\n"
     }
   }
+}
+
+const with_output = Paths {
+  table: "order.csv",
+  output: Output { path: "out.txt", name: "out.txt" },
+}
+
+fn two_towns() -> App {
+  App.new(none, Lists { sample: word_list.parse("towns.txt", "Bala\nAber\n") })
+}
+
+type Cell = plain | quoted | misspelled | missing
+type LineCount = Int where 0 <= it <= 5000
+
+// A first row that's a table's heading, or nearly one, and whatever comes before it.
+type FirstRow { has_mark: Bool, blank_lines: LineCount, uses_cr: Bool, cells: [Cell; 5] }
+
+fn FirstRow.text(self) -> Text {
+  names: List<Text> = ["position", "variant", "spelling", "sorts_as", "notes"]
+  var cells = List<Text>()
+  for at, name in names {
+    match @cells[at] {
+      :plain => cells.push(name)
+      :quoted => cells.push("\"{name}\"")
+      :misspelled => cells.push("{name}s")
+      :missing => {}
+    }
+  }
+
+  mark = if @has_mark { "\u{feff}" } else { "" }
+  line_end = if @uses_cr { "\r\n" } else { "\n" }
+  "{mark}{line_end.repeat(@blank_lines)}{cells.join(",")}{line_end}"
+}
+
+fn opens_as_table(contents: Str) -> Bool {
+  _ = order_table.decode(contents) catch _ { return false }
+  true
+}
+
+test "the output replaces a file exactly when its first row wouldn't open as a table" (
+  drawn: FirstRow,
+  later_rows: List<u8>,
+  is_replacing: Bool,
+) {
+  // Few of the drawn rows are headings, so each is tried with a heading's cells too.
+  for cells in [drawn.cells, [:plain, :quoted, :plain, drawn.cells[3], :missing]] {
+    first_row = FirstRow { ..drawn, cells }.text()
+    if first_row.trim_prefix("\u{feff}").is_blank() { continue }
+    before = concat([first_row, later_rows])
+    Fs.files["out.txt"] = before
+    var app = two_towns()
+    if is_replacing { overwrite(edit app, with_output) } else { _ = save(edit app, with_output) }
+
+    expect is_in_table(app.outline) and not app.has_unsaved_changes()
+    if opens_as_table(first_row) {
+      expect Fs.files["out.txt"] == before
+      expect app.notice == :warning("Saved. out.txt wasn't written: it holds a table")
+    } else {
+      expect Fs.files["out.txt"] == "Aber\nBala\n".bytes
+    }
+  }
+}
+
+test "whichever call to the disk fails, the output doesn't replace a table" {
+  theirs = order_table.encode(outline_of("x y")).into_bytes()
+  Fs.files["out.txt"] = theirs
+  var app = two_towns()
+  Fs.failing_calls = [each(0..60)]
+  expect not save(edit app, with_output) and Fs.files["out.txt"] == theirs
+}
+
+test "a file that may be written but not read isn't replaced" {
+  Fs.files["out.txt"] = concat(["Conwy\n"])
+  file_details.chmod("out.txt", 0o200)
+  var app = two_towns()
+  expect not save(edit app, with_output) and Fs.files["out.txt"] == "Conwy\n".bytes
+  expect app.notice == :warning("Saved. out.txt wasn't written: access is denied")
 }

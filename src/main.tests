@@ -590,6 +590,44 @@ test "any other file is replaced by the output without asking" with scenarios {
   })
 }
 
+test "a table that's saved at the same moment as my output isn't replaced by it" with scenarios {
+  is_saved_by_y = each(false, true)
+  scenarios.run(main, autostart: false, () => {
+    write_file("towns.txt", "Bala\nAber\n")
+    mine = start(over_their_table)
+    other = start("theirs.csv")
+    if is_saved_by_y {
+      press(mine, "s", "Wrote 2 words")
+      press(other, "s", "Replace the table?")
+    }
+
+    simulate(only: [], () => {
+      mine.type_text("s")
+      other.type_text(if is_saved_by_y { "y" } else { "s" })
+      scenarios.wait(10s)
+    })
+
+    // If the output got there first, the other editor is asked.
+    has_table = read_file("theirs.csv") is some(saved) and saved.starts_with(a_b)
+    expect screen(other).contains(if has_table { "Saved." } else { "Replace the table?" })
+  })
+}
+
+test "two editors with their own tables can write one output at the same moment" with scenarios {
+  scenarios.run(main, autostart: false, () => {
+    write_file("towns.txt", "Bala\nAber\n")
+    write_file("other.csv", b_a)
+    editors = [start(with_output), start("other.csv -i towns.txt -o out.txt")]
+    simulate(only: [], () => {
+      for editor in editors { editor.type_text("s") }
+      scenarios.wait(10s)
+    })
+
+    expect editors.all(editor => screen(editor).contains("Wrote 2 words"))
+    expect read_file("out.txt") == "Aber\nBala\n" or read_file("out.txt") == "Bala\nAber\n"
+  })
+}
+
 test "the notice names the output as it was given" with scenarios {
   output =
     each("./out.txt", "print/./out.txt", "print//../out.txt", "/here/out.txt", "enwau Môn.txt")
