@@ -16,6 +16,7 @@
 10. With no readings, every answer and saved table is as it was before there were readings.
 11. The file that `--output` writes has each word of the index once, in the order on the screen, and is never left half written.
 12. Without `--output`, everything is as it was before there was that option.
+13. No table is replaced by the output.
 
 ## Other rules
 - A new table starts with a to z.
@@ -48,6 +49,7 @@
 - The output is written after each save of the table that succeeds, by `s`, on quitting or by `y`, and at no other time. Quitting with nothing to save doesn't write it.
 - If the table is saved and the output isn't written, the notice says both, with the reason, and the order counts as saved. On quitting the program then stays open, and the next `q` doesn't ask.
 - The output never replaces the table, the index's file or a trusted list, by any name or link. That's found out at each save, and reported like any other output that isn't written.
+- Nor does it replace an ordinary file that can't be read, or one whose first row would be accepted as a table's heading, whatever comes after that. `y` doesn't override this.
 - `q` and Ctrl-C ask about unsaved changes. If the program is stopped by a signal, it prints the unsaved table and leaves the file alone.
 - A list's lines may end with LF, CR LF or CR. Unicode's other line breaks part two words too, but don't count in line numbers.
 - `r` keeps a list that came from a pipe as it was, and says so. If any other list can't be read, none changes.

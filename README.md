@@ -6,7 +6,7 @@ A full-screen terminal program for working out a language's sorting order. You a
 
 TABLE is opened if it's there, and otherwise you start from a to z. The index and the trusted lists are UTF-8, with a word or a name on each line. Blank lines and lines that begin with `#` are skipped. The index may be in any order, and each trusted list is in the order that readers expect.
 
-With `--output FILE`, or `-o FILE`, each save of the table also writes the sorted index to FILE, even while the trusted lists disagree. It needs `--index`. FILE is created or replaced without asking, and is never left half written. It's UTF-8, with each name as it was typed, in the order on the screen, on a line that ends with LF.
+With `--output FILE`, or `-o FILE`, each save of the table also writes the sorted index to FILE, even while the trusted lists disagree. It needs `--index`. FILE is created or replaced without asking, unless it holds a table, and is never left half written. It's UTF-8, with each name as it was typed, in the order on the screen, on a line that ends with LF.
 
 ## Try it
 This draft of the Welsh alphabet has two mistakes.
@@ -95,7 +95,8 @@ NOTES.md says what happens to characters that aren't listed.
 - A part can't contain a space.
 - Closing the window loses unsaved work. There's no recovery file or backup.
 - If the table's folder or the output's is missing, that's reported at the first save. You can make the folder and save again.
-- The output isn't written if it's the table, the index's own file or a trusted list. The table is still saved.
+- The output isn't written if it's the table, the index's own file or a trusted list, if it begins with a table's heading, or if it's an ordinary file that can't be read. The table is still saved.
+- An ordinary file is read whole before the output replaces it, which takes about three times its size in memory.
 - The output can't be a pipe. A device such as /dev/tty is written directly, so it may get only a part.
 - A list can't come from standard input, but it may be given as `<(command)`.
 
@@ -129,13 +130,14 @@ The proofs begin with the words and the table as they were last read, and end be
 - With `--output`, the program tries to write the output after each successful save, including one by `y`, and at no other time.
 - The output has each word of the index once, in the order that was just saved, with LF after each and nothing else. Those are the words that were last read, so press `r` first if you've edited the index's file. That no word contains a line break, that the output is never left half written, and the notice, are only tested.
 - The output is only written after the system has said that it's not the same file as the table, the index or any trusted list. That doesn't protect a file that you give through `<(command)`.
+- An ordinary file is only replaced by the output after it has been read and found to have no table's heading, and any text that opens as a table has one. That a damaged table is recognized too, and that other files are replaced, are only tested.
 
-Saves by two workshops take turns. But if another program writes the table in the instant between a save's last look and its end, that change can still be lost. Outputs don't take turns: if two workshops write the same file, it has the whole index of whichever finished last.
+Saves by two workshops take turns, and so do their outputs. If both write the same output, it has the whole index of whichever went last. But if another program writes the table or the output in the instant between a save's last look and its end, that change can still be lost.
 
 ## What's only tested
 - The index's order, the pairs that are blamed and the circles are also compared with a model that tries every order of a small alphabet, and the circles with a second one on a to z. Editing, undo and redo are compared with a third, which has readings too.
 - How names are read is compared with a model of the rules under "The table", with and without readings, through edits, undo and redo. That covers the index, the splits on the screen and the pairs that are blamed.
 - A saved table opens as the same order, with the same readings. Saving is tested with crashes, disk faults, two editors at once, and files that someone else has created, changed or damaged.
-- The output is tested with power cuts, disk faults, two editors at once, links and a missing folder. For 100,000 names, it's compared byte for byte with an independent sort.
+- The output is tested with power cuts, disk faults, two editors at once, links, a missing folder, and files that are tables or nearly so. For 100,000 names, it's compared byte for byte with an independent sort.
 - Reading the lists is tested with every kind of line break, and `r` with files, links and pipes.
 - The screen and its keys are tested with examples and with random keys, and by scrolling through long lists of words, problems and pairs. With 100,000 names in the index and as many in a trusted list, a move takes about half a second, or about four times that with 200 readings.

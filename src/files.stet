@@ -1,4 +1,5 @@
 // The files that the workshop reads and saves.
+import file_changes { Snapshot }
 import io
 import ./app { App, Lists }
 import ./index
@@ -19,11 +20,12 @@ pub data Output { path: Path, name: Text }
 // Someone else has changed the table since it was last read or saved.
 pub data ChangedElsewhere {}
 
-// The output would replace a file that the workshop reads.
+// The output would replace a table, or a file that the workshop reads.
 pub table OutputClash | message: Str {
   order_table         | "it's the table"
   index               | "it's the index's own file"
   trusted_list        | "it's a trusted list"
+  other_table         | "it holds a table"
 }
 
 pub fn Paths.read_lists(self) -> Lists {
@@ -93,18 +95,18 @@ pub fn Paths.overwrite_table(self, letters: Outline) {
 
 // Call this after saving the table, since a new one can't be recognized until it exists.
 pub fn Paths.write_index(self, output: Path, app: App) {
-  claim never uses files except [files.read, io.save]
-  claim if succeeds { io.save returned _ }
+  claim never uses files except [files.read, save_unless_table]
+  claim if succeeds { save_unless_table returned _ }
 
   // What's written is the index that's on the screen, which has each word once, in order.
-  claim before io.save(path, contents, _) {
+  claim before save_unless_table(path, contents) {
     identical(path, output)
       and contents == index.as_text(app.index, app.lists.sample.words).bytes
       and index.is_sorted(app.index, app.outline, app.lists.sample.words)
   }
 
   // It isn't written over the table or a list.
-  claim before io.save(path, _, _) {
+  claim before save_unless_table(path, _) {
     io.is_same_file(path, @table) returned false
       and (if @index is some(list) { io.is_same_file(path, list) returned false })
       and every list in @trusted { io.is_same_file(path, list) returned false }
@@ -116,5 +118,56 @@ pub fn Paths.write_index(self, output: Path, app: App) {
     if io.is_same_file(output, path) { fail OutputClash.trusted_list }
   }
 
-  io.save(output, index.as_text(app.index, app.lists.sample.words))
+  save_unless_table(output, index.as_text(app.index, app.lists.sample.words).bytes)
+}
+
+// A file that another program never stops changing mustn't hold up the workshop for ever.
+const max_looks = 10
+
+fn save_unless_table(path: Path, contents: [u8]) {
+  claim never uses files except [files.read, io.save, Snapshot.replace_if_unchanged]
+  claim if succeeds {
+    io.save returned _ or Snapshot.replace_if_unchanged returned _
+  }
+
+  // What's replaced was read first, and wasn't a table.
+  claim before Snapshot.replace_if_unchanged(replaced, target, written, _) {
+    identical(target, path)
+      and written == contents
+      and last file_changes.snapshot(source, _) returned found
+      and identical(source, path)
+      and identical(found, replaced)
+      and if replaced.bytes is some(bytes) { not order_table.has_header(bytes.utf8_lossy()) }
+  }
+
+  // The only other way is for what isn't an ordinary file, or has just passed that check.
+  claim before io.save(target, written, _) {
+    identical(target, path)
+      and written == contents
+      and (Snapshot.replace_if_unchanged called
+        or last io.stat(path) returned some(stat) and stat.kind is not :file)
+  }
+
+  // A device or a pipe can't hold a table, and reading one might never end.
+  if io.stat(path) is some(stat) and stat.kind is not :file { return io.save(path, contents) }
+
+  var looks = 0
+  loop {
+    looks += 1
+    before = file_changes.snapshot(path)
+    if before.bytes is some(bytes) and order_table.has_header(bytes.utf8_lossy()) {
+      fail OutputClash.other_table
+    }
+
+    // This takes turns with other editors' saves, so their table can't slip in after that look.
+    before.replace_if_unchanged(path, contents) catch e {
+      match e.reason {
+        :changed if looks < max_looks => continue
+        :invalid => io.save(path, contents)  // A name such as /dev/fd/3 is only written directly.
+        else => fail e
+      }
+    }
+
+    return
+  }
 }

@@ -47,12 +47,26 @@ pub fn encode(letters: Outline) -> Text {
   contents
 }
 
-pub fn decode(contents: Str) -> Outline {
-  var reader = csv.reader(contents, ','), letters = Outline.new()
+// Whether this begins as a table does, even if its later rows are damaged.
+pub fn has_header(contents: Str) -> Bool {
+  _ = read_header(contents) catch _ { return false }
+  true
+}
+
+// Returns a reader whose current row is the heading.
+fn read_header(contents: Str) -> csv.Reader {
+  var reader = csv.reader(contents, ',')
   if not next_row(edit reader) or (reader.row != header and reader.row != header_with_readings) {
     fail Invalid { line: reader.line, fault: :no_header }
   }
 
+  reader
+}
+
+pub fn decode(contents: Str) -> Outline {
+  claim if succeeds { has_header(contents) }
+
+  var reader = read_header(contents), letters = Outline.new()
   has_sorts_as = reader.row == header_with_readings
   while next_row(edit reader) {
     add_item(edit letters, reader.row, has_sorts_as) catch fault {
