@@ -1,7 +1,7 @@
 # Notes
 
 ## Open questions about the spec
-- Should `--output` be allowed to name the index's own file, to sort it in place? For now it isn't written, since that would lose the file's comments, and any names that were added since it was last read (rule 3).
+None.
 
 ## Rules that must always hold
 1. A word is always split by taking the longest listed letter, variant or reading that matches, from the left, however its apostrophes and spaces were typed. The index and the trusted lists use the same split.
