@@ -652,3 +652,44 @@ test "--help has --output" with scenarios {
     expect scenarios.run_command("--help").stdout.contains("-o, --output FILE")
   })
 }
+
+const escape = "\x1b"
+const down = "\x1b[B"
+
+// The table that has these letters, which are parted by spaces.
+fn table_of(letters: Str) -> Text { order_table.encode(outline_of(letters)) }
+
+const d_to_z = "d e f g h i j k l m n o p q r s t u v w x y z"
+
+test "Escape closes the question about quitting, though more keys came with it" with scenarios {
+  scenarios.run(main, autostart: false, () => {
+    workshop = start()
+    press(workshop, "Jq{escape}{down}ds", "Saved.")
+    expect workshop.exit_code() is none and read_file("order.csv") == table_of("b a {d_to_z}")
+  })
+}
+
+test "s saves, though it came together with Escape" with scenarios {
+  keys = each("J{escape}s", "J?{escape}s", "Jach{escape}s", "J{escape}{escape}s")
+  scenarios.run(main, autostart: false, () => {
+    press(start(), keys, "Saved.")
+    expect read_file("order.csv") == table_of("b a c {d_to_z}")
+  })
+}
+
+// Until the program has taken over the terminal, that turns each Enter into LF.
+test "Enter works, though it was typed before the screen appeared" with scenarios {
+  (keys, expected) = each(
+    ("ach\ns", "a ch b"),
+    ("vá\ns", "a/á b"),
+    ("=x = b\ns", "a b; x = b"),
+    ("\t\t\n\n\tJs", "b a"),
+  )
+  scenarios.run(main, autostart: false, () => {
+    write_file("order.csv", a_b)
+    write_file("atlas.txt", "Bb\nAb\n")
+    workshop = start("order.csv -i atlas.txt -t atlas.txt")
+    press(workshop, keys, "Saved")
+    expect read_file("order.csv") == table_of(expected)
+  })
+}

@@ -6,7 +6,7 @@ many circles as there can be. The names are typed with capitals, with accents of
 every kind of apostrophe and space. Then they're sorted again, with 200 readings. Both times, the
 output has to have every name as it was typed.
 """
-import itertools, random, re
+import itertools, random, re, time
 from workshop import Workshop, read, write
 
 FAMILIES = [family.split("/") for family in
@@ -84,3 +84,17 @@ workshop.quit()
 assert read("out.txt") == published(key_with_readings)
 with open("order.csv", encoding="utf-8") as saved:
     assert saved.read().splitlines() == table
+
+# These keys wait behind the moves. Escape closes the question, so d is for the row below a, not "discard".
+workshop = Workshop("order.csv", "-i", "shuffled.txt", "-t", "sorted.txt")
+workshop.press("", "agrees with 99,999 pairs")
+for keys in "JJJJJ", "q", "\x1b", "\x1b[B":
+    workshop.type(keys)
+    time.sleep(1)
+workshop.press("d", "â can't be deleted", patience=120)
+workshop.quit("qd")
+
+# These wait for the first sort.
+workshop = Workshop("order.csv", "-i", "shuffled.txt", "-t", "sorted.txt")
+workshop.press("az\r", "unsaved changes")
+workshop.quit("qd")

@@ -21,17 +21,20 @@ class Workshop:
             fcntl.ioctl(0, termios.TIOCSWINSZ, struct.pack("HHHH", 30, 100, 0, 0))
             os.execv(os.environ["PROGRAM"], ["alphabet", *arguments])
 
-    def press(self, keys, expected):
+    def type(self, keys):
+        os.write(self.terminal, keys.encode())
+
+    def press(self, keys, expected, patience=30):
         """Types the keys, and waits until the text is drawn. Spaces may be drawn as cursor moves."""
         start, output = time.monotonic(), b""
-        os.write(self.terminal, keys.encode())
+        self.type(keys)
         while expected.replace(" ", "").encode() not in ESCAPE.sub(b"", output).replace(b" ", b""):
-            assert select.select([self.terminal], [], [], 30)[0], f"it didn't show {expected!r}"
+            assert select.select([self.terminal], [], [], patience)[0], f"it didn't show {expected!r}"
             output += os.read(self.terminal, 65536)
         print(f"{keys!r} showed {expected!r} in {time.monotonic() - start:.2f} s")
 
-    def quit(self):
-        os.write(self.terminal, b"q")
+    def quit(self, keys="q"):
+        self.type(keys)
         try:
             while os.read(self.terminal, 65536):
                 pass
