@@ -1,4 +1,5 @@
 // These tests run the real main on a fake terminal and disk. Time is simulated.
+import random
 import extra/tui
 import server/scenarios {
   HostProcess, becomes_true, read_file, read_file_bytes, start_command, write_file,
@@ -692,4 +693,92 @@ test "Enter works, though it was typed before the screen appeared" with scenario
     press(workshop, keys, "Saved")
     expect read_file("order.csv") == table_of(expected)
   })
+}
+
+const click = "\x1b[<0;8;6M\x1b[<0;8;6m"
+
+// The last three are a paste, the wheel and a click.
+const key_choices: List<Text> = [
+  escape,
+  down,
+  "\x1b[A",
+  "\x1b[C",
+  "\x1b[D",
+  "\x1b[1;2B",
+  "\x1b[3~",
+  "\x1b[6~",
+  to_end,
+  "\x1bOB",
+  "\t",
+  "\r",
+  "\x7f",
+  "\x03",
+  "J",
+  "K",
+  "a",
+  "v",
+  "=",
+  "d",
+  "u",
+  "U",
+  "g",
+  "r",
+  "s",
+  "q",
+  "y",
+  "?",
+  "ŵ",
+  "\x1b[200~ch\x1b[201~",
+  "\x1b[<65;40;5M",
+  click,
+]
+
+// What to type to reach the main screen's other panels, and each of the dialogs.
+const openings: List<Text> = ["J", "\t", "\t\t", "ach", "vá", "=x = a", "\t\t\r", "?", "Jq", "Js"]
+
+type Outcome { screen: Text, exit_code: Int?, table: Text?, output: Text? }
+
+// Starts a workshop, and waits for the screen after each group of keys.
+fn outcome_of(groups: [Text]) -> Outcome {
+  towns = List.filled_by(60, at => "{Char(u8('a' + at % 26))}{Char(u8('z' - at / 26))}\n").join("")
+  write_file("towns.txt", towns)
+  write_file("order.csv", table_of("a b c {d_to_z}"))
+  write_file("out.txt", "")
+  workshop = start("{with_output} -t towns.txt")
+  write_file("order.csv", only_b)  // So the first save asks.
+  for keys in groups { type_and_wait(workshop, keys) }
+
+  exit_code = workshop.exit_code()
+  shown = screen(workshop)
+  if exit_code is none { workshop.signal(:kill) }
+  Outcome { screen: shown, exit_code, table: read_file("order.csv"), output: read_file("out.txt") }
+}
+
+fn expect_the_same_at_once(keys: [Text]) {
+  waited = outcome_of(keys)
+  expect outcome_of([keys.join("")]) == waited
+}
+
+fn keys_of(typed: Str) -> List<Text> { typed.char_list().map(key => "{key}") }
+
+test "Escape and any key do the same together as apart, in every panel and dialog" with scenarios {
+  opening = openings[each(0..openings.size)]
+  var keys = List<Text>()
+  for key in key_choices {
+    // The first Escape closes whatever the last key opened. The click goes back to the outline.
+    keys += [escape, click] + keys_of(opening) + [escape, key]
+  }
+
+  scenarios.run(main, autostart: false, () => expect_the_same_at_once(["J"] + keys))
+}
+
+test "random keys do the same whether they come all at once or I wait for the screen"
+    with scenarios {
+  var rng = random.new(each(0..20)), keys: List<Text> = ["J"]
+  for _ in 0..4 {
+    keys += [escape] + keys_of(openings[rng.below(openings.size)])
+    for _ in 0..8 { keys.push(key_choices[rng.below(key_choices.size)]) }
+  }
+
+  scenarios.run(main, autostart: false, () => expect_the_same_at_once(keys))
 }
