@@ -17,6 +17,7 @@ None.
 11. The file that `--output` writes has each word of the index once, in the order on the screen, and is never left half written.
 12. Without `--output`, everything is as it was before there was that option.
 13. No table is replaced by the output.
+14. What my keys do doesn't depend on how far behind the screen is.
 
 ## Other rules
 - A new table starts with a to z.

@@ -57,6 +57,12 @@ A reading may match more words than you meant: `ngor = n g o r` mends Bangor, bu
 | `r` | Read the word lists again, after you've edited them |
 | `s` `q` `?` | Save, and write any output; quit; list the keys |
 
+Keys do the same whether or not they've had to wait for the screen, with these exceptions:
+
+- Alt with a key counts as Escape and then that key.
+- If Escape has had to wait, a `[` or a capital `O` straight after it can't be told from the start of a special key. They're lost together with the next key or few, or taken for that special key, as Escape, `[`, `B` is for ↓. Likewise, these look like a terminal's reply after Escape: `]` and then a digit, `l` or `L`; `P` and then a digit, `!` or `>`; and `_` and then `G`. Ctrl-C closes a dialog too, and is never mistaken.
+- Until the screen first appears, the terminal itself acts on keys such as Backspace and Ctrl-C. It passes on Enter as Ctrl-J, so that always counts as Enter.
+
 ## The table
 It's CSV, with a row for each spelling. `variant` is 0 for a letter itself.
 
@@ -140,4 +146,4 @@ Saves by two workshops take turns, and so do their outputs. If both write the sa
 - A saved table opens as the same order, with the same readings. Saving is tested with crashes, disk faults, two editors at once, and files that someone else has created, changed or damaged.
 - The output is tested with power cuts, disk faults, two editors at once, links, a missing folder, and files that are tables or nearly so. For 100,000 names, it's compared byte for byte with an independent sort.
 - Reading the lists is tested with every kind of line break, and `r` with files, links and pipes.
-- The screen and its keys are tested with examples and with random keys, and by scrolling through long lists of words, problems and pairs. With 100,000 names in the index and as many in a trusted list, a move takes about half a second, or about four times that with 200 readings.
+- The screen and its keys are tested with examples and with random keys, and by scrolling through long lists of words, problems and pairs. Keys that arrive together are compared with the same keys one at a time, in every panel and dialog. With 100,000 names in the index and as many in a trusted list, a move takes about half a second, or about four times that with 200 readings.

@@ -5,8 +5,9 @@ import ./app { App }
 import ./commands
 import ./files { Paths }
 import ./findings_panel
+import ./keys { is_early_enter }
 
-const keys: List<(Text, Text)> = [
+const key_meanings: List<(Text, Text)> = [
   ("Tab", "go to the next panel"),
   ("↑ ↓", "select, or scroll"),
   ("K J, Shift-↑ ↓", "move the selected row up or down"),
@@ -40,7 +41,7 @@ pub fn show(edit app: App, paths: Paths) {
 fn add(edit app: App, title: Str, as_variants: Bool) {
   ui.dialog("add", title, () => {
     ui.text("Type one, or several with spaces between them. A space by itself lists the space.")
-    if ui.text_input("spellings", edit app.typed, placeholder: "ch ll ŵ") {
+    if ui.text_input("spellings", edit app.typed, placeholder: "ch ll ŵ") or is_early_enter() {
       app.add_typed(as_variants)
     }
 
@@ -53,7 +54,8 @@ fn add_reading(edit app: App) {
     ui.text(
       "Type its spelling, =, and the letters or variants that it sorts as, with spaces between."
     )
-    if ui.text_input("reading", edit app.typed, placeholder: "llang = ll a n g") {
+    if ui.text_input("reading", edit app.typed, placeholder: "llang = ll a n g")
+        or is_early_enter() {
       app.add_typed_reading()
     }
 
@@ -75,14 +77,14 @@ fn details(edit app: App) {
     gap: 1,
     () => {
       findings_panel.details(app, app.findings[app.selected_finding])
-      if is_dismissed("close") or ui.is_pressed(:enter) { app.open(:closed) }
+      if is_dismissed("close") or ui.is_pressed(:enter) or is_early_enter() { app.open(:closed) }
     },
   )
 }
 
 fn help(edit app: App) {
   ui.dialog("help", "Keys", width: :fixed(64), () => {
-    for (key, meaning) in keys {
+    for (key, meaning) in key_meanings {
       ui.row(() => {
         ui.label(key, style: Style { bold: true }, width: :fixed(17))
         ui.label(meaning)

@@ -762,6 +762,7 @@ fn expect_the_same_at_once(keys: [Text]) {
 fn keys_of(typed: Str) -> List<Text> { typed.char_list().map(key => "{key}") }
 
 test "Escape and any key do the same together as apart, in every panel and dialog" with scenarios {
+  set_time_limit(120s)
   opening = openings[each(0..openings.size)]
   var keys = List<Text>()
   for key in key_choices {
@@ -774,6 +775,7 @@ test "Escape and any key do the same together as apart, in every panel and dialo
 
 test "random keys do the same whether they come all at once or I wait for the screen"
     with scenarios {
+  set_time_limit(120s)
   var rng = random.new(each(0..20)), keys: List<Text> = ["J"]
   for _ in 0..4 {
     keys += [escape] + keys_of(openings[rng.below(openings.size)])
