@@ -1,7 +1,8 @@
 """Runs the built program on a terminal of its own, for the scripts beside this file."""
 import fcntl, os, pty, re, select, struct, termios, time
 
-ESCAPE = re.compile(rb"\x1b\[[0-9;?]*[a-zA-Z]")
+ESCAPE = re.compile(rb"\x1b\[[0-9;?>]*[a-zA-Z]")
+LEAVE_FULL_SCREEN = b"\x1b[?1049l"
 
 
 def read(path):
@@ -33,11 +34,24 @@ class Workshop:
             output += os.read(self.terminal, 65536)
         print(f"{keys!r} showed {expected!r} in {time.monotonic() - start:.2f} s")
 
-    def quit(self, keys="q"):
-        self.type(keys)
+    def wait_for_exit(self):
+        """Returns the exit code, or minus a signal, and the lines after the restored screen."""
+        output = b""
         try:
-            while os.read(self.terminal, 65536):
-                pass
+            while more := os.read(self.terminal, 65536):
+                output += more
         except OSError:  # This is how Linux reports that the terminal has closed.
             pass
-        assert os.waitpid(self.pid, 0)[1] == 0
+        afterward = ESCAPE.sub(b"", output.rpartition(LEAVE_FULL_SCREEN)[2])
+        return os.waitstatus_to_exitcode(os.waitpid(self.pid, 0)[1]), afterward.decode().splitlines()
+
+    def quit(self, keys="q"):
+        self.type(keys)
+        assert self.wait_for_exit()[0] == 0
+
+    def stop(self, signal):
+        """Sends the signal, and returns the lines of the table that's printed."""
+        os.kill(self.pid, signal)
+        code, lines = self.wait_for_exit()
+        assert code == -signal and "the table is printed instead" in lines[0], (code, lines)
+        return lines[1:]
