@@ -3,6 +3,7 @@ import fcntl, os, pty, re, select, struct, termios, time
 
 ESCAPE = re.compile(rb"\x1b\[[0-9;?>]*[a-zA-Z]")
 LEAVE_FULL_SCREEN = b"\x1b[?1049l"
+STOPPED = "alphabet: stopped before saving, so the table is printed instead"
 
 
 def read(path):
@@ -53,5 +54,5 @@ class Workshop:
         """Sends the signal, and returns the lines of the table that's printed."""
         os.kill(self.pid, signal)
         code, lines = self.wait_for_exit()
-        assert code == -signal and "the table is printed instead" in lines[0], (code, lines)
-        return lines[1:]
+        assert code == -signal and STOPPED in lines, (code, lines)
+        return lines[lines.index(STOPPED) + 1:]  # A development build logs its slow moves first.
