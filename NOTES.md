@@ -18,6 +18,7 @@ None.
 12. Without `--output`, everything is as it was before there was that option.
 13. No table is replaced by the output.
 14. What my keys do doesn't depend on how far behind the screen is.
+15. A signal that lets the program finish leaves me my unsaved order, however many keys are waiting.
 
 ## Other rules
 - A new table starts with a to z.
@@ -51,7 +52,7 @@ None.
 - If the table is saved and the output isn't written, the notice says both, with the reason, and the order counts as saved. On quitting the program then stays open, and the next `q` doesn't ask.
 - The output never replaces the table, the index's file or a trusted list, by any name or link. That's found out at each save, and reported like any other output that isn't written.
 - Nor does it replace an ordinary file that can't be read, or one whose first row would be accepted as a table's heading, whatever comes after that. `y` doesn't override this.
-- `q` and Ctrl-C ask about unsaved changes. If the program is stopped by a signal, it prints the unsaved table and leaves the file alone.
+- `q` and Ctrl-C ask about unsaved changes. If the program is stopped by a signal, it finishes the key that it's on, drops those that are waiting, prints the unsaved table and leaves the file alone.
 - A list's lines may end with LF, CR LF or CR. Unicode's other line breaks part two words too, but don't count in line numbers.
 - `r` keeps a list that came from a pipe as it was, and says so. If any other list can't be read, none changes.
 - Neighboring words in a trusted list are compared. A pair that an unlisted letter decides is reported as unchecked, and isn't part of any circle until that letter is listed. Words aren't compared across it.

@@ -99,6 +99,7 @@ NOTES.md says what happens to characters that aren't listed.
 ## Limits
 - A reading can't be confined to the start of a word. It matches anywhere.
 - A part can't contain a space.
+- After a signal such as SIGTERM, the program has 5 seconds to finish the key that it's on and print the unsaved table. If that one key takes longer, the unsaved order is lost.
 - Closing the window loses unsaved work. There's no recovery file or backup.
 - If the table's folder or the output's is missing, that's reported at the first save. You can make the folder and save again.
 - The output isn't written if it's the table, the index's own file or a trusted list, if it begins with a table's heading, or if it's an ordinary file that can't be read. The table is still saved.
@@ -145,5 +146,6 @@ Saves by two workshops take turns, and so do their outputs. If both write the sa
 - How names are read is compared with a model of the rules under "The table", with and without readings, through edits, undo and redo. That covers the index, the splits on the screen and the pairs that are blamed.
 - A saved table opens as the same order, with the same readings. Saving is tested with crashes, disk faults, two editors at once, and files that someone else has created, changed or damaged.
 - The output is tested with power cuts, disk faults, two editors at once, links, a missing folder, and files that are tables or nearly so. For 100,000 names, it's compared byte for byte with an independent sort.
+- That a signal prints the unsaved table is tested behind thousands of waiting keys.
 - Reading the lists is tested with every kind of line break, and `r` with files, links and pipes.
 - The screen and its keys are tested with examples and with random keys, and by scrolling through long lists of words, problems and pairs. Keys that arrive together are compared with the same keys one at a time, in every panel and dialog. With 100,000 names in the index and as many in a trusted list, a move takes about half a second, or about four times that with 200 readings.

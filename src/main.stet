@@ -4,6 +4,7 @@
 import cli
 import io
 import screen_io { ScreenIo }
+import tasks
 import terminal
 import extra/term_ui as ui
 import ./app { App }
@@ -53,13 +54,17 @@ const screen_options = ui.Options { uses_alt: false }
 fn run_on_screen(edit app: App, paths: Paths) -> ui.Ending {
   (ending, received) = terminal.full_screen(time_to_stop, screen => with ScreenIo = screen.io() {
     ui.run(edit app, screen_options, (edit draft, edit provider) => with ui.View = edit provider {
-      view.show(edit draft, paths)
+      // A signal is only noticed at a wait, and there's none between keys that arrived together.
+      // Quitting drops the rest of them.
+      if tasks.yield_now() { view.show(edit draft, paths) } else { ui.quit() }
     })
   })
 
-  // If a signal stopped the program, it exits by that signal once main has returned.
-  if received is some(signal) { Signals.exit_with_signal(signal) }
-  ending
+  signal = received else return ending
+
+  // The program exits by that signal once main has returned.
+  Signals.exit_with_signal(signal)
+  :interrupted
 }
 
 // The editor never chose to save or to discard this work, so it goes where they can recover it.
