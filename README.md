@@ -99,7 +99,7 @@ NOTES.md says what happens to characters that aren't listed.
 ## Limits
 - A reading can't be confined to the start of a word. It matches anywhere.
 - A part can't contain a space.
-- After a signal such as SIGTERM, the program has 5 seconds to finish the key that it's on and print the unsaved table. If that one key takes longer, the unsaved order is lost.
+- After a signal such as SIGTERM, the program has 30 seconds to finish the key that it's on and print the unsaved table. If that one key takes longer, the unsaved order is lost. With 100,000 names in the index and as many in a trusted list, a move takes that long at about 5,000 readings, or fewer on a slow machine.
 - Closing the window loses unsaved work. There's no recovery file or backup.
 - If the table's folder or the output's is missing, that's reported at the first save. You can make the folder and save again.
 - The output isn't written if it's the table, the index's own file or a trusted list, if it begins with a table's heading, or if it's an ordinary file that can't be read. The table is still saved.

@@ -44,8 +44,9 @@ claim never uses Paths.save_table except [commands.save]
 claim never uses Paths.overwrite_table except [commands.overwrite]
 claim never uses Paths.write_index except [commands.save, commands.overwrite]
 
-// How long the program has to finish after a signal such as SIGTERM.
-const time_to_stop = 5s
+// How long the program has to finish after a signal such as SIGTERM. It has to outlast one move,
+// which can't be interrupted, and takes seconds with a large index on a busy machine.
+const time_to_stop = 30s
 
 // Keys that have had to wait arrive together, so Escape and the next key mustn't be read as Alt.
 const screen_options = ui.Options { uses_alt: false }
