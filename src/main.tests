@@ -648,6 +648,21 @@ test "--output needs --index" with scenarios {
   })
 }
 
+test "a second --index or --output is a bad command line" with scenarios {
+  (options, repeated) = each(
+    ("-i north.txt -i south.txt -o out.txt", "--index"),
+    ("-i north.txt --index north.txt", "--index"),
+    ("-i north.txt -o a.txt --output b.txt", "--output"),
+  )
+  scenarios.run(main, autostart: false, () => {
+    write_file("north.txt", "Bala\n")
+    write_file("south.txt", "Aber\n")
+    outcome = scenarios.run_command("order.csv {options}")
+    expect outcome.exit_code == 2 and outcome.stderr.contains(repeated)
+    for name in ["order.csv", "out.txt", "a.txt", "b.txt"] { expect read_file(name) is none }
+  })
+}
+
 test "--help has --output" with scenarios {
   scenarios.run(main, autostart: false, () => {
     expect scenarios.run_command("--help").stdout.contains("-o, --output FILE")
