@@ -4,6 +4,8 @@ A full-screen terminal program for working out a language's sorting order. You a
     stet build
     tmp/main TABLE [--index FILE] [--trusted FILE]... [--output FILE]
 
+`--trusted` may be repeated, but a second `--index` or `--output` is a bad command line, which exits with 2.
+
 TABLE is opened if it's there, and otherwise you start from a to z. The index and the trusted lists are UTF-8, with a word or a name on each line. Blank lines and lines that begin with `#` are skipped. The index may be in any order, and each trusted list is in the order that readers expect.
 
 With `--output FILE`, or `-o FILE`, each save of the table also writes the sorted index to FILE, even while the trusted lists disagree. It needs `--index`. FILE is created or replaced without asking, unless it holds a table, and is never left half written. It's UTF-8, with each name as it was typed, in the order on the screen, on a line that ends with LF.

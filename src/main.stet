@@ -76,7 +76,7 @@ fn print_if_unsaved(app: App) {
 }
 
 fn main() -> u8 {
-  options = cli.read<Options>("alphabet") catch e { return cli.report(e) }
+  options = cli.read<Options>("alphabet", reject_repeats: true) catch e { return cli.report(e) }
   paths = Paths {
     table: options.table.path(),
     index: options.index?.path(),
