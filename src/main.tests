@@ -629,6 +629,46 @@ test "two editors with their own tables can write one output at the same moment"
   })
 }
 
+// Waits for the program to end, and returns its exit code and what it left below the screen.
+fn ending_of(workshop: HostProcess) -> (Int?, Text) {
+  exit_code = workshop.wait_for_exit(10s)
+  (_, afterward) = workshop.terminal_output().cut_text(leave_full_screen)
+  (exit_code, (afterward else panic("the screen wasn't restored")).replace("\r\n", "\n"))
+}
+
+const into_missing_folder = "order.csv -i towns.txt -o missing/out.txt"
+const no_such_folder = "alphabet: missing/out.txt wasn't written: no such file or folder\n"
+
+test "quitting says that the output wasn't written, and exits with 1" with scenarios {
+  (keys, last_keys) = each(("", "sq"), ("", "sJqd"), ("Jqs", "q"))
+  (arguments, line) =
+    each((into_missing_folder, no_such_folder), (over_their_table, "alphabet: {holds_a_table}\n"))
+  scenarios.run(main, autostart: false, () => {
+    write_file("towns.txt", "Bala\nAber\n")
+    write_file("theirs.csv", x_y)
+    workshop = start(arguments)
+    type_and_wait(workshop, keys)
+    expect workshop.exit_code() is none
+    workshop.type_text(last_keys)
+    expect ending_of(workshop) == (1, line) and read_file("order.csv") is not none
+  })
+}
+
+test "quitting says nothing if the output was written at last, or was never tried" with scenarios {
+  scenarios.run(main, autostart: false, () => {
+    write_file("towns.txt", "Bala\nAber\n")
+    untried = start(into_missing_folder)
+    untried.type_text("Jqd")
+    expect ending_of(untried) == (0, "")
+
+    mended = start(into_missing_folder)
+    press(mended, "s", "wasn't written")
+    scenarios.main_host().edit_disk(disk => disk.folders["missing"] = true)
+    mended.type_text("sq")
+    expect ending_of(mended) == (0, "") and read_file("missing/out.txt") == "Aber\nBala\n"
+  })
+}
+
 test "the notice names the output as it was given" with scenarios {
   output =
     each("./out.txt", "print/./out.txt", "print//../out.txt", "/here/out.txt", "enwau Môn.txt")
