@@ -669,6 +669,53 @@ test "quitting says nothing if the output was written at last, or was never trie
   })
 }
 
+table Attempt | keys: Str | is_table_changed: Bool {
+  by_s        | "Jsy"     | false
+  on_quitting | "Jqsy"    | false
+  by_y        | "Jsy"     | true
+  called_off  | "Js\x1b"  | true
+}
+
+table Obstacle | reason: Str {
+  nothing      | ""
+  their_table  | "it holds a table"
+  no_access    | "access is denied"
+}
+
+test "however I save and leave, the last attempt at the output decides what I'm told"
+    with scenarios {
+  set_time_limit(120s)
+  first = (each(Attempt.all), each(Obstacle.all))
+  second = (each(Attempt.all), each(Obstacle.all))
+  leaving = each("qd", "Jqd", "a signal")
+  scenarios.run(main, autostart: false, () => {
+    write_file("towns.txt", "Bala\nAber\n")
+    workshop = start(with_output)
+    var last_met = Obstacle.nothing
+    for (attempt, obstacle) in [first, second] {
+      if workshop.exit_code() is not none { break }
+      scenarios.main_host().edit_disk(disk => {
+        disk.files["out.txt"] = if obstacle is :their_table { concat([x_y]) } else { [] }
+        disk.denied = if obstacle is :no_access { ["out.txt"] } else { [] }
+      })
+
+      if attempt.is_table_changed { write_file("order.csv", only_b) }
+      type_and_wait(workshop, attempt.keys)
+      if attempt is not :called_off { last_met = obstacle }
+    }
+
+    is_stopped = leaving == "a signal" and workshop.exit_code() is none
+    if is_stopped { workshop.signal(:term) } else { workshop.type_text(leaving) }
+    (exit_code, message) = ending_of(workshop)
+    if last_met is :nothing {
+      expect exit_code == (if is_stopped { 143 } else { 0 }) and not message.contains("out.txt")
+    } else {
+      expect message.starts_with("alphabet: out.txt wasn't written: {last_met.reason}\n")
+      expect exit_code == (if is_stopped { 143 } else { 1 })
+    }
+  })
+}
+
 test "the notice names the output as it was given" with scenarios {
   output =
     each("./out.txt", "print/./out.txt", "print//../out.txt", "/here/out.txt", "enwau Môn.txt")
