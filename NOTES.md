@@ -16,7 +16,7 @@ None.
 10. With no readings, every answer and saved table is as it was before there were readings.
 11. The file that `--output` writes has each word of the index once, in the order on the screen, and is never left half written.
 12. Without `--output`, everything is as it was before there was that option.
-13. No table is replaced by the output.
+13. No table is replaced by the output, and the program never exits with 0 when its latest attempt to write the output didn't succeed.
 14. What my keys do doesn't depend on how far behind the screen is.
 15. A signal that lets the program finish leaves me my unsaved order, however many keys are waiting.
 

@@ -10,6 +10,8 @@ TABLE is opened if it's there, and otherwise you start from a to z. The index an
 
 With `--output FILE`, or `-o FILE`, each save of the table also writes the sorted index to FILE, even while the trusted lists disagree. It needs `--index`. FILE is created or replaced without asking, unless it holds a table, and is never left half written. It's UTF-8, with each name as it was typed, in the order on the screen, on a line that ends with LF.
 
+If the latest attempt to write FILE failed or was refused, then quitting, even by discarding, leaves a line on standard error with FILE and the reason, and exits with 1. A signal leaves that line too. A later success clears it.
+
 ## Try it
 This draft of the Welsh alphabet has two mistakes.
 
@@ -137,6 +139,7 @@ The proofs begin with the words and the table as they were last read, and end be
 - The program writes files only to save the table and to write the output.
 - Unless you press `y`, a save goes ahead only if there's no file, or the file is a valid table with either the order that you're saving or the one that you last opened or saved. Remembering that order, what's written to the table, and when the order is called saved, are only tested.
 - With `--output`, the program tries to write the output after each successful save, including one by `y`, and at no other time.
+- Each save records whether its attempt at the output succeeded, and one that makes no attempt leaves that record alone. The message and the exit code that follow from it are only tested.
 - The output has each word of the index once, in the order that was just saved, with LF after each and nothing else. Those are the words that were last read, so press `r` first if you've edited the index's file. That no word contains a line break, that the output is never left half written, and the notice, are only tested.
 - The output is only written after the system has said that it's not the same file as the table, the index or any trusted list. That doesn't protect a file that you give through `<(command)`.
 - An ordinary file is only replaced by the output after it has been read and found to have no table's heading, and any text that opens as a table has one. That a damaged table is recognized too, and that other files are replaced, are only tested.

@@ -31,6 +31,8 @@ pub type App {
   pub readonly saved: Outline?,
   // The last save was refused or failed, so the table may no longer hold `saved`.
   is_table_in_doubt: Bool = false,
+  // What went wrong with the latest attempt to write the output, if anything did.
+  pub readonly output_failure: Text? = none,
   pub readonly selected: Size = 0,
   pub readonly lists: Frozen<Lists>,
   pub readonly index: Frozen<List<index.Entry>>,
@@ -215,8 +217,6 @@ pub fn App.add_typed_reading(edit self) {
   @open(:closed)
 }
 
-pub fn App.tell(edit self, take message: Text) { @notice = :done(message) }
-
 pub fn App.warn(edit self, take message: Text) { @notice = :warning(message) }
 
 pub fn App.clear_notice(edit self) { @notice = :blank }
@@ -234,7 +234,19 @@ pub fn App.mark_saved(edit self) {
   @notice = :done(@saved_message())
 }
 
-pub fn App.saved_message(self) -> Text {
+pub fn App.mark_output_written(edit self, name: Str) {
+  words = @index.size.with_noun("word", "words")
+  @notice = :done("{@saved_message()} Wrote {words} to {name}.")
+  @output_failure = none
+}
+
+pub fn App.mark_output_not_written(edit self, name: Str, reason: Str) {
+  failure = "{name} wasn't written: {reason}"
+  @warn("{@saved_message()} {failure}")
+  @output_failure = failure
+}
+
+fn App.saved_message(self) -> Text {
   left = @findings.size.with_noun("problem", "problems")
   if @findings.is_empty() { "Saved." } else { "Saved, with {left} left." }
 }

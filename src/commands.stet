@@ -9,6 +9,15 @@ spec fn is_output(paths: Paths, given: Paths, path: Path) -> Bool {
   identical(given, paths) and paths.output is some(output) and identical(path, output.path)
 }
 
+// Whether the app knows how an attempt to write the output went, or with none, is as it was.
+spec fn remembers_output(app: App, before: App) -> Bool {
+  if Paths.write_index called {
+    (app.output_failure is none) == (Paths.write_index returned _)
+  } else {
+    app.output_failure == before.output_failure
+  }
+}
+
 // Returns whether the table was saved and any output was written. If not, the editor is told or
 // asked.
 pub fn save(edit app: App, paths: Paths) -> Bool {
@@ -22,6 +31,8 @@ pub fn save(edit app: App, paths: Paths) -> Bool {
   claim if paths.output is not none {
     after Paths.save_table returned _ { Paths.write_index called }
   }
+
+  claim remembers_output(app, old app)
 
   paths.save_table(app.outline, app.saved) catch e {
     app.mark_not_saved()
@@ -45,6 +56,8 @@ pub fn overwrite(edit app: App, paths: Paths) {
     after Paths.overwrite_table returned _ { Paths.write_index called }
   }
 
+  claim remembers_output(app, old app)
+
   paths.overwrite_table(app.outline) catch e { return not_saved(edit app, e) }
   _ = finish_saving(edit app, paths)
 }
@@ -59,12 +72,11 @@ fn finish_saving(edit app: App, paths: Paths) -> Bool {
       io.Error(error) => error.unquoted().trim_prefix("{output.path}: ")
     }
 
-    app.warn("{app.saved_message()} {output.name} wasn't written: {reason}")
+    app.mark_output_not_written(output.name, reason)
     return false
   }
 
-  words = app.index.size.with_noun("word", "words")
-  app.tell("{app.saved_message()} Wrote {words} to {output.name}.")
+  app.mark_output_written(output.name)
   true
 }
 

@@ -4,6 +4,7 @@
 import cli
 import io
 import screen_io { ScreenIo }
+import system
 import tasks
 import terminal
 import extra/term_ui as ui
@@ -75,6 +76,11 @@ fn print_if_unsaved(app: App) {
   Console.print(order_table.encode(app.outline).trim_suffix("\n"))
 }
 
+// The notice has gone with the screen, if it was ever drawn.
+fn log_output_failure(app: App) {
+  if app.output_failure is some(failure) { Log.line("alphabet: {system.unquoted_line(failure)}") }
+}
+
 fn main() -> u8 {
   options = cli.read<Options>("alphabet", reject_repeats: true) catch e { return cli.report(e) }
   paths = Paths {
@@ -93,11 +99,16 @@ fn main() -> u8 {
   }
 
   ending = run_on_screen(edit app, paths) catch e {
+    log_output_failure(app)
     print_if_unsaved(app)
     return io.report(1, "alphabet: can't use the terminal: {e}")
   }
 
-  if ending is :quit { return 0 }
+  log_output_failure(app)
+  if ending is :quit {
+    return if app.output_failure is none { 0 } else { 1 }
+  }
+
   print_if_unsaved(app)
   130  // as a shell reports Ctrl-C
 }

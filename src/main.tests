@@ -527,7 +527,8 @@ test "the output never replaces the table or a list" with scenarios {
     for list in lists { write_file(list, "# {list}\nBala\nAber\n") }
     workshop = start("order.csv -i towns.txt -t atlas.txt -t guide.txt -o {folder}{name}")
     press(workshop, "Jqs", "Saved. {folder}{name} wasn't written: {reason}")
-    quit(workshop, "q")
+    workshop.type_text("q")
+    expect ending_of(workshop) == (1, "alphabet: {folder}{name} wasn't written: {reason}\n")
     expect read_file("order.csv") is some(saved) and saved.starts_with(b_a)
     for list in lists { expect read_file(list) == "# {list}\nBala\nAber\n" }
   })

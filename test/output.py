@@ -20,7 +20,7 @@ for target, reason in [("order.csv", "it's the table"), ("towns.txt", "it's the 
     os.symlink(target, f"{target}.link")
     workshop = start(f"{target}.link")
     workshop.press("s", f"Saved. {target}.link wasn't written: {reason}")
-    workshop.quit()
+    workshop.quit(exit_code=1)
 assert read("order.csv").startswith("position,variant,spelling\n1,0,a\n2,0,b\n")
 assert read("towns.txt") == "# Towns\nBala\nAber\n" and read("atlas.txt") == "Conwy\n"
 assert read("theirs.csv") == "position,variant,spelling\n1,0,x\n"

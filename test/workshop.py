@@ -46,9 +46,9 @@ class Workshop:
         afterward = ESCAPE.sub(b"", output.rpartition(LEAVE_FULL_SCREEN)[2])
         return os.waitstatus_to_exitcode(os.waitpid(self.pid, 0)[1]), afterward.decode().splitlines()
 
-    def quit(self, keys="q"):
+    def quit(self, keys="q", exit_code=0):
         self.type(keys)
-        assert self.wait_for_exit()[0] == 0
+        assert self.wait_for_exit()[0] == exit_code
 
     def stop(self, signal):
         """Sends the signal, and returns the lines of the table that's printed."""
