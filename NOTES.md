@@ -52,6 +52,7 @@ None.
 - If the table is saved and the output isn't written, the notice says both, with the reason, and the order counts as saved. On quitting the program then stays open, and the next `q` doesn't ask.
 - The output never replaces the table, the index's file or a trusted list, by any name or link. That's found out at each save, and reported like any other output that isn't written.
 - Nor does it replace an ordinary file that can't be read, or one whose first row would be accepted as a table's heading, whatever comes after that. `y` doesn't override this.
+- If the output's file changes between that look and the write, it's looked at again. After 10 looks, it's reported as not written.
 - `q` and Ctrl-C ask about unsaved changes. If the program is stopped by a signal, it finishes the key that it's on, drops those that are waiting, prints the unsaved table and leaves the file alone.
 - A list's lines may end with LF, CR LF or CR. Unicode's other line breaks part two words too, but don't count in line numbers.
 - `r` keeps a list that came from a pipe as it was, and says so. If any other list can't be read, none changes.
