@@ -4,7 +4,10 @@ import extra/tui
 import server/scenarios {
   HostProcess, becomes_true, read_file, read_file_bytes, start_command, write_file,
 }
-import ./notation { outline_of }
+import ./key_codes {
+  backspace, ctrl_c, delete, down, escape, left, page_down, right, shift_down, to_end, up,
+}
+import ./notation { a_to_z, outline_of, welsh }
 
 const leave_full_screen = "\x1b[?1049l"
 const a_b = "position,variant,spelling\n1,0,a\n2,0,b\n"
@@ -54,7 +57,7 @@ test "a new table starts from a to z, and opens again as it was saved" with scen
 }
 
 test "q and Ctrl-C ask about unsaved changes" with scenarios {
-  key = each("q", "\x03")
+  key = each("q", ctrl_c)
   (answer, expected) = each(("s", b_a), ("d", a_b))
   scenarios.run(main, autostart: false, () => {
     write_file("order.csv", a_b)
@@ -114,7 +117,7 @@ test "a save asks before it replaces anything that someone else has written" wit
 }
 
 test "Escape and Ctrl-C keep their table and my work, and the next save asks again" with scenarios {
-  key = each("\x1b", "\x03")
+  key = each(escape, ctrl_c)
   scenarios.run(main, autostart: false, () => {
     write_file("order.csv", a_b)
     workshop = start()
@@ -139,7 +142,7 @@ test "an order that someone else has replaced isn't called saved, and q asks abo
     press(workshop, "Js", "Saved")
     write_file("order.csv", only_b)
     press(workshop, "s", "Replace the table?")
-    press(workshop, "\x1b", "all keys")
+    press(workshop, escape, "all keys")
     expect screen(workshop).contains("unsaved changes")
     press(workshop, "q", "Save before quitting?")
   })
@@ -257,7 +260,6 @@ const before_the_last_reading =
   "position,variant,spelling,sorts_as\n1,0,a,\n1,1,ä,\n2,0,e,\n3,0,s,\n,,ß,s s\n"
 
 const two_readings = "{before_the_last_reading},,æ,a e\n"
-const to_end = "\x1b[F"
 
 test "a table opens with its readings, and has three columns once they're deleted" with scenarios {
   scenarios.run(main, autostart: false, () => {
@@ -298,8 +300,8 @@ test "a second Ctrl-C closes the question, and loses nothing" with scenarios {
   scenarios.run(main, autostart: false, () => {
     write_file("order.csv", a_b)
     workshop = start()
-    press(workshop, "J\x03", "Save before quitting?")
-    press(workshop, "\x03", "all keys")
+    press(workshop, "J{ctrl_c}", "Save before quitting?")
+    press(workshop, ctrl_c, "all keys")
     expect not screen(workshop).contains("Save before quitting?")
     quit(workshop, "sq")
     expect read_file("order.csv") == b_a
@@ -396,11 +398,10 @@ test "s writes each name as it was typed, on a line of its own" with scenarios {
 }
 
 test "the output is written while the lists disagree, and changes only at a save" with scenarios {
-  welsh = outline_of("a b c ch d dd e f ff g ng h i j l ll m n o p ph r rh s t th u w y")
   towns = "Bala\nBangor\nBetws-y-coed\nLlanberis\nLlanelli\nLlangefni\nLlangollen\nLlanidloes\n"
   misread = "Bangor\nBala\nBetws-y-coed\nLlangefni\nLlangollen\nLlanberis\nLlanelli\nLlanidloes\n"
   scenarios.run(main, autostart: false, () => {
-    write_file("order.csv", order_table.encode(welsh))
+    write_file("order.csv", order_table.encode(outline_of(welsh)))
     write_file("towns.txt", towns)
     workshop = start("{with_output} -t towns.txt")
     press(workshop, "s", "Saved, with 2 problems left. Wrote 8 words to out.txt.")
@@ -449,7 +450,7 @@ test "if someone else has created the table, the output waits for y" with scenar
     workshop = start(with_output)
     write_file("order.csv", b_a)
     press(workshop, "s", "Replace the table?")
-    press(workshop, "\x1b", "all keys")
+    press(workshop, escape, "all keys")
     expect read_file("out.txt") is none
     press(workshop, "sy", "Saved. Wrote 2 words to out.txt.")
     expect read_file("out.txt") == "Aber\nBala\n"
@@ -670,11 +671,11 @@ test "quitting says nothing if the output was written at last, or was never trie
   })
 }
 
-table Attempt | keys: Str | is_table_changed: Bool {
-  by_s        | "Jsy"     | false
-  on_quitting | "Jqsy"    | false
-  by_y        | "Jsy"     | true
-  called_off  | "Js\x1b"  | true
+table Attempt | keys: Str    | is_table_changed: Bool {
+  by_s        | "Jsy"        | false
+  on_quitting | "Jqsy"       | false
+  by_y        | "Jsy"        | true
+  called_off  | "Js{escape}" | true
 }
 
 table Obstacle | reason: Str {
@@ -757,9 +758,6 @@ test "--help has --output" with scenarios {
   })
 }
 
-const escape = "\x1b"
-const down = "\x1b[B"
-
 // The table that has these letters, which are parted by spaces.
 fn table_of(letters: Str) -> Text { order_table.encode(outline_of(letters)) }
 
@@ -804,18 +802,18 @@ const click = "\x1b[<0;8;6M\x1b[<0;8;6m"
 const key_choices: List<Text> = [
   escape,
   down,
-  "\x1b[A",
-  "\x1b[C",
-  "\x1b[D",
-  "\x1b[1;2B",
-  "\x1b[3~",
-  "\x1b[6~",
+  up,
+  right,
+  left,
+  shift_down,
+  delete,
+  page_down,
   to_end,
   "\x1bOB",
   "\t",
   "\r",
-  "\x7f",
-  "\x03",
+  backspace,
+  ctrl_c,
   "J",
   "K",
   "a",
@@ -845,7 +843,7 @@ type Outcome { screen: Text, exit_code: Int?, table: Text?, output: Text? }
 fn outcome_of(groups: [Text]) -> Outcome {
   towns = List.filled_by(60, at => "{Char(u8('a' + at % 26))}{Char(u8('z' - at / 26))}\n").join("")
   write_file("towns.txt", towns)
-  write_file("order.csv", table_of("a b c {d_to_z}"))
+  write_file("order.csv", table_of(a_to_z))
   write_file("out.txt", "")
   workshop = start("{with_output} -t towns.txt")
   write_file("order.csv", only_b)  // So the first save asks.

@@ -2,6 +2,9 @@
 // listed space is written as ␣. Each reading follows a semicolon, as in "a e s; ß = s s; æ = a e".
 import ./outline { Outline, Part, Reading, Row }
 
+pub const a_to_z = "a b c d e f g h i j k l m n o p q r s t u v w x y z"
+pub const welsh = "a b c ch d dd e f ff g ng h i j l ll m n o p ph r rh s t th u w y"
+
 pub fn outline_of(notation: Str) -> Outline {
   var built = Outline.new()
   sections = notation.split(';').list()

@@ -1,6 +1,6 @@
-import ./notation { notation_of, outline_of, reading_of }
+import ./notation { a_to_z, notation_of, outline_of, reading_of }
 
-expect notation_of(Outline.a_to_z()) == "a b c d e f g h i j k l m n o p q r s t u v w x y z"
+expect notation_of(Outline.a_to_z()) == a_to_z
 
 test "a variant has the base and the position of the letter above it" {
   letters = outline_of("a/á/à b ch/č")

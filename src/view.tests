@@ -3,21 +3,13 @@ import io
 import random
 import system { FakeDisk }
 import ./app { Lists }
-import ./notation { notation_of, outline_of }
 import ./index
-import ./outline { Outline }
+import ./key_codes { down, escape, left, page_down, right, shift_down, shift_up, to_end, up }
+import ./notation { a_to_z, notation_of, outline_of, welsh }
 import ./trusted
 import ./word_list { WordList }
 
 with Fs, Disk, FileInfo, FileControl = FakeDisk.new()
-
-const down = "\x1b[B"
-const right = "\x1b[C"
-const left = "\x1b[D"
-const up = "\x1b[A"
-const to_end = "\x1b[F"
-const shift_up = "\x1b[1;2A"
-const shift_down = "\x1b[1;2B"
 
 // Types the keys, and returns the text on the screen.
 fn press(edit app: App, keys: Str) -> Text {
@@ -81,7 +73,7 @@ test "if one spelling is refused, none is added and the dialog says why" {
 
 test "Escape or an empty answer adds nothing" {
   var app = App.new(outline_of("a"))
-  _ = press(edit app, each("ach\x1b", "a\r", "=x = a\x1b", "=\r"))
+  _ = press(edit app, each("ach{escape}", "a\r", "=x = a{escape}", "=\r"))
   expect app.dialog is :closed and notation_of(app.outline) == "a"
 }
 
@@ -286,7 +278,7 @@ test "a listed curly apostrophe doesn't match a plain one" {
 
 test "a listed space is found in names that were typed with a no-break space" {
   saints = "San Juan,San\u{a0}Pedro,San\u{202f}Rafael"
-  var app = with_names("␣ {notation_of(Outline.a_to_z())}", "{saints},Sandia")
+  var app = with_names("␣ {a_to_z}", "{saints},Sandia")
   screen = press(edit app, "")
   expect index_names(app) == "{saints},Sandia" and screen.contains("agrees with 3 pairs")
   expect has_line(screen, ["San\u{a0}Pedro", "s·a·n·␣·p·e·d·r·o"])
@@ -352,11 +344,10 @@ test "all of a problem's pairs can be reached, however many screens they take" {
 }
 
 test "a long circle is shown with every one of its steps" {
-  letters = "a b c d e f g h i j k l m n o p q r s t u v w x y z"
-  var app = with_trusted(letters, "{letters} a")
+  var app = with_trusted(a_to_z, "{a_to_z} a")
   shown = scroll_through(edit app, "\t\r", 26)
   expect shown.contains("circle: z < a < b") and shown.contains("x < y < z")
-  words = "{letters} a".words().list()
+  words = "{a_to_z} a".words().list()
   for next in 1..words.size {
     (first, second) = (words[next - 1], words[next])
     expect shown.contains("{first} < {second}: {first} before {second}  atlas:{next}")
@@ -468,13 +459,11 @@ test "the selected reading is picked out in the index, and so is a selected part
 test "all of a long reading can be seen at 80 by 24 while it's selected" {
   spelling = "ŵ".repeat(each(1, 2, 20, 58, 200))
   reading = "{spelling} ={" ñ".repeat(each(1, 4, 5, 6, 7, 58, 500))} z"
-  var app = App.new(outline_of("{notation_of(Outline.a_to_z())} ñ; {reading}"))
+  var app = App.new(outline_of("{a_to_z} ñ; {reading}"))
   screen = press(edit app, to_end)
   expect screen.words().list().join("").contains(reading.replace(" ", ""))
   expect screen.contains("all keys")
 }
-
-const welsh = "a b c ch d dd e f ff g ng h i j l ll m n o p ph r rh s t th u w y"
 
 test "two readings put the Welsh names in order, and can be undone" {
   names = "Bala,Bangor,Betws-y-coed,Llanberis,Llanelli,Llangefni,Llangollen,Llanidloes"
@@ -499,7 +488,7 @@ test "two readings put the Welsh names in order, and can be undone" {
 
 test "in German, ß sorts as ss in the trusted lists too" {
   var app = with_trusted(
-    notation_of(Outline.a_to_z()),
+    a_to_z,
     "Giesen Gießen Giesten Großalmerode Grosselfingen Großenhain Meisenheim Meißen",
   )
   expect press(edit app, "=ß = s s\r").contains("agrees with 7 pairs")
@@ -529,14 +518,14 @@ test "a reading that's refused changes nothing, and the dialog says why and keep
     ("ß = s z", "ß would be listed twice"),
     ("w = v", "w would be listed twice"),
   )
-  var app = App.new(outline_of("{notation_of(Outline.a_to_z())}; ß = s s"))
+  var app = App.new(outline_of("{a_to_z}; ß = s s"))
   screen = press(edit app, "={typed}\r")
   expect screen.contains(reason) and screen.contains(typed)
   expect app.dialog is :add_reading and app.typed == typed and not app.has_unsaved_changes()
 }
 
 test "a deleted letter may come back as a reading, and a long reading is seen once it's added" {
-  var app = App.new(outline_of("{notation_of(Outline.a_to_z())}; ß = s s"))
+  var app = App.new(outline_of("{a_to_z}; ß = s s"))
   long = "llanfairpwllgwyngyll = l l a n f a i r p v l l g v y n g y l l"
   screen = press(edit app, "{down.repeat(22)}d=w = v\r={long}\r")
   expect notation_of(app.outline).ends_with(" v x y z; ß = s s; w = v; {long}")
@@ -599,10 +588,6 @@ test "? lists the keys until it's pressed again" {
   expect not press(edit app, "?").contains("undo, redo")
 }
 
-type Choice = Int where 0 <= it < 27
-type Choices = List<Choice> where it.size <= 40
-type Extent = Int where 1 <= it <= 100
-
 const key_choices: List<Text> = [
   "J",
   "K",
@@ -613,7 +598,7 @@ const key_choices: List<Text> = [
   "\t",
   "\t\t",
   "\r",
-  "\x1b",
+  escape,
   "a",
   "v",
   "ach\r",
@@ -630,8 +615,12 @@ const key_choices: List<Text> = [
   "s",
   "?",
   to_end,
-  "\x1b[6~",
+  page_down,
 ]
+
+type Choice = Int where 0 <= it < key_choices.size
+type Choices = List<Choice> where it.size <= 40
+type Extent = Int where 1 <= it <= 100
 
 test "whatever is pressed, on a screen of any size, the results are for the current outline" (
   choices: Choices,
