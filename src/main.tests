@@ -1,49 +1,21 @@
 // These tests run the real main on a fake terminal and disk. Time is simulated.
 import random
-import extra/tui
-import server/scenarios {
-  HostProcess, becomes_true, read_file, read_file_bytes, start_command, write_file,
-}
+import server/scenarios { becomes_true, read_file, read_file_bytes, write_file }
 import ./key_codes {
   backspace, ctrl_c, delete, down, escape, left, page_down, right, shift_down, to_end, up,
 }
 import ./notation { a_to_z, outline_of, welsh }
+import ./whole_program/driver { ending_of, press, quit, run, screen, start, stop, type_and_wait }
 
-const leave_full_screen = "\x1b[?1049l"
+with scenarios
+
+const stopped = "alphabet: stopped before saving, so the table is printed instead\n"
 const a_b = "position,variant,spelling\n1,0,a\n2,0,b\n"
 const b_a = "position,variant,spelling\n1,0,b\n2,0,a\n"
 const only_b = "position,variant,spelling\n1,0,b\n"
 
-fn screen(workshop: HostProcess) -> Text {
-  var pane = tui.Pane.new(80, 24, 0)
-  _ = pane.push(workshop.terminal_output().bytes)
-  pane.frame(0).text()
-}
-
-// Types the keys, and waits for the screen to show the text.
-fn press(workshop: HostProcess, keys: Str, expected: Str) {
-  workshop.type_text(keys)
-  expect becomes_true(1s, () => screen(workshop).contains(expected))
-}
-
-fn type_and_wait(workshop: HostProcess, keys: Str) {
-  workshop.type_text(keys)
-  scenarios.wait(1s)
-}
-
-fn start(arguments: Str = "order.csv") -> HostProcess {
-  workshop = start_command(arguments, has_terminal: true)
-  press(workshop, "", "Outline")
-  workshop
-}
-
-fn quit(workshop: HostProcess, keys: Str) {
-  workshop.type_text(keys)
-  expect workshop.wait_for_exit(1s) == 0 and workshop.terminal_output().contains(leave_full_screen)
-}
-
-test "a new table starts from a to z, and opens again as it was saved" with scenarios {
-  scenarios.run(main, autostart: false, () => {
+test "a new table starts from a to z, and opens again as it was saved" {
+  run(() => {
     quit(start(), "q")
     expect read_file("order.csv") is none
 
@@ -56,10 +28,10 @@ test "a new table starts from a to z, and opens again as it was saved" with scen
   })
 }
 
-test "q and Ctrl-C ask about unsaved changes" with scenarios {
+test "q and Ctrl-C ask about unsaved changes" {
   key = each("q", ctrl_c)
   (answer, expected) = each(("s", b_a), ("d", a_b))
-  scenarios.run(main, autostart: false, () => {
+  run(() => {
     write_file("order.csv", a_b)
     workshop = start()
     press(workshop, "J{key}", "Save before quitting?")
@@ -68,9 +40,8 @@ test "q and Ctrl-C ask about unsaved changes" with scenarios {
   })
 }
 
-test "when two editors save at once, one is asked before replacing the other's order"
-    with scenarios {
-  scenarios.run(main, autostart: false, () => {
+test "when two editors save at once, one is asked before replacing the other's order" {
+  run(() => {
     write_file("order.csv", a_b)
     editors = [start(), start()]
     press(editors[0], "J", "unsaved changes")
@@ -99,11 +70,11 @@ const their_files: List<List<u8>> = [
   [],
 ]
 
-test "a save asks before it replaces anything that someone else has written" with scenarios {
+test "a save asks before it replaces anything that someone else has written" {
   is_new = each(false, true)
   theirs = their_files[each(0..their_files.size)]
   keys = each("s", "qs")
-  scenarios.run(main, autostart: false, () => {
+  run(() => {
     if not is_new { write_file("order.csv", a_b) }
     workshop = start()
     press(workshop, "J", "unsaved changes")
@@ -116,9 +87,9 @@ test "a save asks before it replaces anything that someone else has written" wit
   })
 }
 
-test "Escape and Ctrl-C keep their table and my work, and the next save asks again" with scenarios {
+test "Escape and Ctrl-C keep their table and my work, and the next save asks again" {
   key = each(escape, ctrl_c)
-  scenarios.run(main, autostart: false, () => {
+  run(() => {
     write_file("order.csv", a_b)
     workshop = start()
     write_file("order.csv", only_b)
@@ -134,9 +105,8 @@ test "Escape and Ctrl-C keep their table and my work, and the next save asks aga
   })
 }
 
-test "an order that someone else has replaced isn't called saved, and q asks about it"
-    with scenarios {
-  scenarios.run(main, autostart: false, () => {
+test "an order that someone else has replaced isn't called saved, and q asks about it" {
+  run(() => {
     write_file("order.csv", a_b)
     workshop = start()
     press(workshop, "Js", "Saved")
@@ -148,8 +118,8 @@ test "an order that someone else has replaced isn't called saved, and q asks abo
   })
 }
 
-test "no key but y replaces their table" with scenarios {
-  scenarios.run(main, autostart: false, () => {
+test "no key but y replaces their table" {
+  run(() => {
     write_file("order.csv", a_b)
     workshop = start()
     write_file("order.csv", only_b)
@@ -163,8 +133,8 @@ test "no key but y replaces their table" with scenarios {
   })
 }
 
-test "a save doesn't ask if there's nothing of anyone else's to lose" with scenarios {
-  scenarios.run(main, autostart: false, () => {
+test "a save doesn't ask if there's nothing of anyone else's to lose" {
+  run(() => {
     write_file("order.csv", a_b)
     workshop = start()
 
@@ -183,8 +153,8 @@ test "a save doesn't ask if there's nothing of anyone else's to lose" with scena
   })
 }
 
-test "a table that replaces another isn't lost to a save that was under way" with scenarios {
-  scenarios.run(main, autostart: false, () => {
+test "a table that replaces another isn't lost to a save that was under way" {
+  run(() => {
     write_file("order.csv", a_b)
     replacer = start()
     write_file("order.csv", only_b)
@@ -203,8 +173,8 @@ test "a table that replaces another isn't lost to a save that was under way" wit
   })
 }
 
-test "a full disk leaves the table as it was, and the workshop open" with scenarios {
-  scenarios.run(main, autostart: false, () => {
+test "a full disk leaves the table as it was, and the workshop open" {
+  run(() => {
     write_file("order.csv", a_b)
     workshop = start()
     scenarios.main_host().edit_disk(disk => disk.free_bytes = 0)
@@ -213,8 +183,8 @@ test "a full disk leaves the table as it was, and the workshop open" with scenar
   })
 }
 
-test "a replacement that fails isn't called saved" with scenarios {
-  scenarios.run(main, autostart: false, () => {
+test "a replacement that fails isn't called saved" {
+  run(() => {
     write_file("order.csv", a_b)
     workshop = start()
     write_file("order.csv", only_b)
@@ -225,9 +195,8 @@ test "a replacement that fails isn't called saved" with scenarios {
   })
 }
 
-test "whatever fails during a save, the table is whole, and it's the new one if it says so"
-    with scenarios {
-  scenarios.run(main, autostart: false, () => {
+test "whatever fails during a save, the table is whole, and it's the new one if it says so" {
+  run(() => {
     write_file("order.csv", a_b)
     workshop = start()
     press(workshop, "J", "unsaved changes")
@@ -243,15 +212,12 @@ test "whatever fails during a save, the table is whole, and it's the new one if 
   })
 }
 
-test "after SIGTERM, unsaved work is printed and the table is left alone" with scenarios {
-  scenarios.run(main, autostart: false, () => {
+test "after SIGTERM, unsaved work is printed and the table is left alone" {
+  run(() => {
     write_file("order.csv", a_b)
     workshop = start()
     press(workshop, "J", "unsaved changes")
-    workshop.signal(:term)
-    _ = workshop.wait_for_exit(10s)
-    (_, afterward) = workshop.terminal_output().cut_text(leave_full_screen)
-    expect afterward is some(printed) and printed.contains("1,0,b")
+    expect stop(workshop) == "{stopped}{b_a}"
     expect read_file("order.csv") == a_b
   })
 }
@@ -261,8 +227,8 @@ const before_the_last_reading =
 
 const two_readings = "{before_the_last_reading},,æ,a e\n"
 
-test "a table opens with its readings, and has three columns once they're deleted" with scenarios {
-  scenarios.run(main, autostart: false, () => {
+test "a table opens with its readings, and has three columns once they're deleted" {
+  run(() => {
     write_file("order.csv", two_readings)
     workshop = start()
     press(workshop, "", "æ = a e")
@@ -272,8 +238,8 @@ test "a table opens with its readings, and has three columns once they're delete
   })
 }
 
-test "a save asks if someone else has changed only a reading" with scenarios {
-  scenarios.run(main, autostart: false, () => {
+test "a save asks if someone else has changed only a reading" {
+  run(() => {
     write_file("order.csv", two_readings)
     workshop = start()
     theirs = "{before_the_last_reading},,æ,ä e\n"
@@ -283,21 +249,18 @@ test "a save asks if someone else has changed only a reading" with scenarios {
   })
 }
 
-test "the table that's printed after SIGTERM has its readings" with scenarios {
-  scenarios.run(main, autostart: false, () => {
+test "the table that's printed after SIGTERM has its readings" {
+  run(() => {
     write_file("order.csv", two_readings)
     workshop = start()
     press(workshop, "{to_end}d", "unsaved changes")
-    workshop.signal(:term)
-    _ = workshop.wait_for_exit(10s)
-    printed = workshop.terminal_output().replace("\r\n", "\n")
-    expect printed.contains(before_the_last_reading) and not printed.contains(",,æ")
+    expect stop(workshop) == "{stopped}{before_the_last_reading}"
     expect read_file("order.csv") == two_readings
   })
 }
 
-test "a second Ctrl-C closes the question, and loses nothing" with scenarios {
-  scenarios.run(main, autostart: false, () => {
+test "a second Ctrl-C closes the question, and loses nothing" {
+  run(() => {
     write_file("order.csv", a_b)
     workshop = start()
     press(workshop, "J{ctrl_c}", "Save before quitting?")
@@ -308,8 +271,8 @@ test "a second Ctrl-C closes the question, and loses nothing" with scenarios {
   })
 }
 
-test "r reads the lists again, and keeps the old ones if it can't" with scenarios {
-  scenarios.run(main, autostart: false, () => {
+test "r reads the lists again, and keeps the old ones if it can't" {
+  run(() => {
     write_file("towns.txt", "Conwy\n")
     write_file("atlas.txt", "Bala\nConwy\n")
     write_file("guide.txt", "Corris\nBala\n")
@@ -327,8 +290,8 @@ test "r reads the lists again, and keeps the old ones if it can't" with scenario
   })
 }
 
-test "after r, the index and the findings follow the outline as it's being edited" with scenarios {
-  scenarios.run(main, autostart: false, () => {
+test "after r, the index and the findings follow the outline as it's being edited" {
+  run(() => {
     write_file("order.csv", a_b)
     write_file("towns.txt", "Ab\n")
     write_file("atlas.txt", "")
@@ -345,9 +308,9 @@ test "after r, the index and the findings follow the outline as it's being edite
 
 const list_count = 12
 
-test "every trusted list on the command line is checked, at the start and after r" with scenarios {
+test "every trusted list on the command line is checked, at the start and after r" {
   wrong = each(0..list_count)
-  scenarios.run(main, autostart: false, () => {
+  run(() => {
     var arguments = "order.csv"
     for list in 0..list_count {
       write_file("list{list}.txt", if list == wrong { "Conwy\nBala\n" } else { "Bala\nRhyl\n" })
@@ -361,14 +324,14 @@ test "every trusted list on the command line is checked, at the start and after 
   })
 }
 
-test "it says why it can't start" with scenarios {
+test "it says why it can't start" {
   (arguments, reason) = each(
     ("order.csv --index gone.txt", "gone.txt"),
     ("order.csv -t towns.txt -t gone.txt", "gone.txt"),
     ("towns.txt", "line 1: expected the heading"),
     ("order.csv", "can't use the terminal"),
   )
-  scenarios.run(main, autostart: false, () => {
+  run(() => {
     write_file("towns.txt", "Bangor\n")
     outcome = scenarios.run_command(arguments)
     expect outcome.exit_code == 1 and outcome.stderr.contains(reason)
@@ -376,8 +339,8 @@ test "it says why it can't start" with scenarios {
   })
 }
 
-test "a table that can't be read isn't taken for a new one" with scenarios {
-  scenarios.run(main, autostart: false, () => {
+test "a table that can't be read isn't taken for a new one" {
+  run(() => {
     write_file("order.csv", [0xff])
     outcome = scenarios.run_command("order.csv")
     expect outcome.exit_code == 1 and outcome.stderr.contains("order.csv")
@@ -387,8 +350,8 @@ test "a table that can't be read isn't taken for a new one" with scenarios {
 
 const with_output = "order.csv -i towns.txt -o out.txt"
 
-test "s writes each name as it was typed, on a line of its own" with scenarios {
-  scenarios.run(main, autostart: false, () => {
+test "s writes each name as it was typed, on a line of its own" {
+  run(() => {
     write_file("towns.txt", "# Towns\r\nRhyl\r\n\r\n  Y Bala \r\nconwy\r\nConwy\r\nRhyl\r\n")
     workshop = start(with_output)
     expect read_file("out.txt") is none
@@ -397,10 +360,10 @@ test "s writes each name as it was typed, on a line of its own" with scenarios {
   })
 }
 
-test "the output is written while the lists disagree, and changes only at a save" with scenarios {
+test "the output is written while the lists disagree, and changes only at a save" {
   towns = "Bala\nBangor\nBetws-y-coed\nLlanberis\nLlanelli\nLlangefni\nLlangollen\nLlanidloes\n"
   misread = "Bangor\nBala\nBetws-y-coed\nLlangefni\nLlangollen\nLlanberis\nLlanelli\nLlanidloes\n"
-  scenarios.run(main, autostart: false, () => {
+  run(() => {
     write_file("order.csv", order_table.encode(outline_of(welsh)))
     write_file("towns.txt", towns)
     workshop = start("{with_output} -t towns.txt")
@@ -414,8 +377,8 @@ test "the output is written while the lists disagree, and changes only at a save
   })
 }
 
-test "quitting writes the output only if it saves" with scenarios {
-  scenarios.run(main, autostart: false, () => {
+test "quitting writes the output only if it saves" {
+  run(() => {
     write_file("towns.txt", "Bala\nAber\n")
     write_file("out.txt", "Aber\nBala\nConwy\n")
     quit(start(with_output), "q")
@@ -426,8 +389,8 @@ test "quitting writes the output only if it saves" with scenarios {
   })
 }
 
-test "each save writes the words that were last read, though the order is the same" with scenarios {
-  scenarios.run(main, autostart: false, () => {
+test "each save writes the words that were last read, though the order is the same" {
+  run(() => {
     write_file("towns.txt", "Bala\n")
     workshop = start(with_output)
     press(workshop, "s", "Saved. Wrote 1 word to out.txt.")
@@ -444,8 +407,8 @@ test "each save writes the words that were last read, though the order is the sa
   })
 }
 
-test "if someone else has created the table, the output waits for y" with scenarios {
-  scenarios.run(main, autostart: false, () => {
+test "if someone else has created the table, the output waits for y" {
+  run(() => {
     write_file("towns.txt", "Bala\nAber\n")
     workshop = start(with_output)
     write_file("order.csv", b_a)
@@ -457,9 +420,8 @@ test "if someone else has created the table, the output waits for y" with scenar
   })
 }
 
-test "if the output can't be written on quitting, the order is saved and the workshop stays open"
-    with scenarios {
-  scenarios.run(main, autostart: false, () => {
+test "if the output can't be written on quitting, the order is saved and the workshop stays open" {
+  run(() => {
     write_file("towns.txt", "Bala\nAber\n")
     workshop = start("order.csv -i towns.txt -o print/out.txt")
     press(workshop, "Jqs", "Saved. print/out.txt wasn't written: no such file or folder")
@@ -472,9 +434,8 @@ test "if the output can't be written on quitting, the order is saved and the wor
   })
 }
 
-test "whatever fails during a save, the output is whole, and is only new if the table is"
-    with scenarios {
-  scenarios.run(main, autostart: false, () => {
+test "whatever fails during a save, the output is whole, and is only new if the table is" {
+  run(() => {
     write_file("order.csv", a_b)
     write_file("towns.txt", "Bala\nAber\n")
     write_file("out.txt", "Conwy\n")
@@ -495,8 +456,8 @@ test "whatever fails during a save, the output is whole, and is only new if the 
   })
 }
 
-test "when two editors save at once, the output has the order that's in the table" with scenarios {
-  scenarios.run(main, autostart: false, () => {
+test "when two editors save at once, the output has the order that's in the table" {
+  run(() => {
     write_file("order.csv", a_b)
     write_file("towns.txt", "Bala\nAber\n")
     editors = [start(with_output), start(with_output)]
@@ -513,7 +474,7 @@ test "when two editors save at once, the output has the order that's in the tabl
   })
 }
 
-test "the output never replaces the table or a list" with scenarios {
+test "the output never replaces the table or a list" {
   (name, reason) = each(
     ("order.csv", "it's the table"),
     ("towns.txt", "it's the index's own file"),
@@ -523,7 +484,7 @@ test "the output never replaces the table or a list" with scenarios {
   folder = each("", "./", "/here/")
   is_new = each(false, true)
   lists: List<Text> = ["towns.txt", "atlas.txt", "guide.txt"]
-  scenarios.run(main, autostart: false, () => {
+  run(() => {
     if not is_new { write_file("order.csv", a_b) }
     for list in lists { write_file(list, "# {list}\nBala\nAber\n") }
     workshop = start("order.csv -i towns.txt -t atlas.txt -t guide.txt -o {folder}{name}")
@@ -539,10 +500,10 @@ const x_y = "position,variant,spelling\n1,0,x\n2,0,y\n"
 const over_their_table = "order.csv -i towns.txt -o theirs.csv"
 const holds_a_table = "theirs.csv wasn't written: it holds a table"
 
-test "the output doesn't replace someone else's table, whenever that was put there" with scenarios {
+test "the output doesn't replace someone else's table, whenever that was put there" {
   when = each("before the start", "after the start", "after a save")
   is_saved_by_y = each(false, true)
-  scenarios.run(main, autostart: false, () => {
+  run(() => {
     write_file("towns.txt", "Bala\nAber\n")
     if when == "before the start" { write_file("theirs.csv", x_y) }
     workshop = start(over_their_table)
@@ -560,7 +521,7 @@ test "the output doesn't replace someone else's table, whenever that was put the
   })
 }
 
-test "a file is kept from the output if it begins with a table's heading" with scenarios {
+test "a file is kept from the output if it begins with a table's heading" {
   theirs = each(
     two_readings,
     "\u{feff}position,variant,spelling\r\n1,0,x\r\n",
@@ -568,7 +529,7 @@ test "a file is kept from the output if it begins with a table's heading" with s
     "position,variant,spelling",
     "position,variant,spelling\n1,0,x\n7,0\n",
   )
-  scenarios.run(main, autostart: false, () => {
+  run(() => {
     write_file("towns.txt", "Bala\nAber\n")
     write_file("theirs.csv", theirs)
     press(start(over_their_table), "s", holds_a_table)
@@ -583,9 +544,9 @@ const files_that_are_not_tables: List<List<u8>> = [
   concat(["Bala\nM", [0xf4], "n\n"]),
 ]
 
-test "any other file is replaced by the output without asking" with scenarios {
+test "any other file is replaced by the output without asking" {
   before = files_that_are_not_tables[each(0..files_that_are_not_tables.size)]
-  scenarios.run(main, autostart: false, () => {
+  run(() => {
     write_file("towns.txt", "Bala\nAber\n")
     write_file("out.txt", before)
     press(start(with_output), "s", "Saved. Wrote 2 words to out.txt.")
@@ -593,9 +554,9 @@ test "any other file is replaced by the output without asking" with scenarios {
   })
 }
 
-test "a table that's saved at the same moment as my output isn't replaced by it" with scenarios {
+test "a table that's saved at the same moment as my output isn't replaced by it" {
   is_saved_by_y = each(false, true)
-  scenarios.run(main, autostart: false, () => {
+  run(() => {
     write_file("towns.txt", "Bala\nAber\n")
     mine = start(over_their_table)
     other = start("theirs.csv")
@@ -616,8 +577,8 @@ test "a table that's saved at the same moment as my output isn't replaced by it"
   })
 }
 
-test "two editors with their own tables can write one output at the same moment" with scenarios {
-  scenarios.run(main, autostart: false, () => {
+test "two editors with their own tables can write one output at the same moment" {
+  run(() => {
     write_file("towns.txt", "Bala\nAber\n")
     write_file("other.csv", b_a)
     editors = [start(with_output), start("other.csv -i towns.txt -o out.txt")]
@@ -631,21 +592,14 @@ test "two editors with their own tables can write one output at the same moment"
   })
 }
 
-// Waits for the program to end, and returns its exit code and what it left below the screen.
-fn ending_of(workshop: HostProcess) -> (Int?, Text) {
-  exit_code = workshop.wait_for_exit(10s)
-  (_, afterward) = workshop.terminal_output().cut_text(leave_full_screen)
-  (exit_code, (afterward else panic("the screen wasn't restored")).replace("\r\n", "\n"))
-}
-
 const into_missing_folder = "order.csv -i towns.txt -o missing/out.txt"
 const no_such_folder = "alphabet: missing/out.txt wasn't written: no such file or folder\n"
 
-test "quitting says that the output wasn't written, and exits with 1" with scenarios {
+test "quitting says that the output wasn't written, and exits with 1" {
   (keys, last_keys) = each(("", "sq"), ("", "sJqd"), ("Jqs", "q"))
   (arguments, line) =
     each((into_missing_folder, no_such_folder), (over_their_table, "alphabet: {holds_a_table}\n"))
-  scenarios.run(main, autostart: false, () => {
+  run(() => {
     write_file("towns.txt", "Bala\nAber\n")
     write_file("theirs.csv", x_y)
     workshop = start(arguments)
@@ -656,18 +610,16 @@ test "quitting says that the output wasn't written, and exits with 1" with scena
   })
 }
 
-test "quitting says nothing if the output was written at last, or was never tried" with scenarios {
-  scenarios.run(main, autostart: false, () => {
+test "quitting says nothing if the output was written at last, or was never tried" {
+  run(() => {
     write_file("towns.txt", "Bala\nAber\n")
-    untried = start(into_missing_folder)
-    untried.type_text("Jqd")
-    expect ending_of(untried) == (0, "")
+    quit(start(into_missing_folder), "Jqd")
 
     mended = start(into_missing_folder)
     press(mended, "s", "wasn't written")
     scenarios.main_host().edit_disk(disk => disk.folders["missing"] = true)
-    mended.type_text("sq")
-    expect ending_of(mended) == (0, "") and read_file("missing/out.txt") == "Aber\nBala\n"
+    quit(mended, "sq")
+    expect read_file("missing/out.txt") == "Aber\nBala\n"
   })
 }
 
@@ -684,13 +636,12 @@ table Obstacle | reason: Str {
   no_access    | "access is denied"
 }
 
-test "however I save and leave, the last attempt at the output decides what I'm told"
-    with scenarios {
+test "however I save and leave, the last attempt at the output decides what I'm told" {
   set_time_limit(120s)
   first = (each(Attempt.all), each(Obstacle.all))
   second = (each(Attempt.all), each(Obstacle.all))
   leaving = each("qd", "Jqd", "a signal")
-  scenarios.run(main, autostart: false, () => {
+  run(() => {
     write_file("towns.txt", "Bala\nAber\n")
     workshop = start(with_output)
     var last_met = Obstacle.nothing
@@ -718,32 +669,32 @@ test "however I save and leave, the last attempt at the output decides what I'm 
   })
 }
 
-test "the notice names the output as it was given" with scenarios {
+test "the notice names the output as it was given" {
   output =
     each("./out.txt", "print/./out.txt", "print//../out.txt", "/here/out.txt", "enwau Môn.txt")
-  scenarios.run(main, autostart: false, () => {
+  run(() => {
     scenarios.main_host().edit_disk(disk => disk.folders["print"] = true)
     write_file("towns.txt", "Bala\n")
     press(start("order.csv -i towns.txt --output '{output}'"), "s", "Wrote 1 word to {output}.")
   })
 }
 
-test "--output needs --index" with scenarios {
+test "--output needs --index" {
   arguments = each("order.csv -o out.txt", "order.csv --output out.txt -t towns.txt")
-  scenarios.run(main, autostart: false, () => {
+  run(() => {
     outcome = scenarios.run_command(arguments)
     expect outcome.exit_code == 2 and outcome.stderr.contains("--output needs --index")
     expect read_file("out.txt") is none and read_file("order.csv") is none
   })
 }
 
-test "a second --index or --output is a bad command line" with scenarios {
+test "a second --index or --output is a bad command line" {
   (options, repeated) = each(
     ("-i north.txt -i south.txt -o out.txt", "--index"),
     ("-i north.txt --index north.txt", "--index"),
     ("-i north.txt -o a.txt --output b.txt", "--output"),
   )
-  scenarios.run(main, autostart: false, () => {
+  run(() => {
     write_file("north.txt", "Bala\n")
     write_file("south.txt", "Aber\n")
     outcome = scenarios.run_command("order.csv {options}")
@@ -752,8 +703,8 @@ test "a second --index or --output is a bad command line" with scenarios {
   })
 }
 
-test "--help has --output" with scenarios {
-  scenarios.run(main, autostart: false, () => {
+test "--help has --output" {
+  run(() => {
     expect scenarios.run_command("--help").stdout.contains("-o, --output FILE")
   })
 }
@@ -763,31 +714,31 @@ fn table_of(letters: Str) -> Text { order_table.encode(outline_of(letters)) }
 
 const d_to_z = "d e f g h i j k l m n o p q r s t u v w x y z"
 
-test "Escape closes the question about quitting, though more keys came with it" with scenarios {
-  scenarios.run(main, autostart: false, () => {
+test "Escape closes the question about quitting, though more keys came with it" {
+  run(() => {
     workshop = start()
     press(workshop, "Jq{escape}{down}ds", "Saved.")
     expect workshop.exit_code() is none and read_file("order.csv") == table_of("b a {d_to_z}")
   })
 }
 
-test "s saves, though it came together with Escape" with scenarios {
+test "s saves, though it came together with Escape" {
   keys = each("J{escape}s", "J?{escape}s", "Jach{escape}s", "J{escape}{escape}s")
-  scenarios.run(main, autostart: false, () => {
+  run(() => {
     press(start(), keys, "Saved.")
     expect read_file("order.csv") == table_of("b a c {d_to_z}")
   })
 }
 
 // Until the program has taken over the terminal, that turns each Enter into LF.
-test "Enter works, though it was typed before the screen appeared" with scenarios {
+test "Enter works, though it was typed before the screen appeared" {
   (keys, expected) = each(
     ("ach\ns", "a ch b"),
     ("vá\ns", "a/á b"),
     ("=x = b\ns", "a b; x = b"),
     ("\t\t\n\n\tJs", "b a"),
   )
-  scenarios.run(main, autostart: false, () => {
+  run(() => {
     write_file("order.csv", a_b)
     write_file("atlas.txt", "Bb\nAb\n")
     workshop = start("order.csv -i atlas.txt -t atlas.txt")
@@ -862,7 +813,7 @@ fn expect_the_same_at_once(keys: [Text]) {
 
 fn keys_of(typed: Str) -> List<Text> { typed.char_list().map(key => "{key}") }
 
-test "Escape and any key do the same together as apart, in every panel and dialog" with scenarios {
+test "Escape and any key do the same together as apart, in every panel and dialog" {
   set_time_limit(120s)
   opening = openings[each(0..openings.size)]
   var keys = List<Text>()
@@ -871,11 +822,10 @@ test "Escape and any key do the same together as apart, in every panel and dialo
     keys += [escape, click] + keys_of(opening) + [escape, key]
   }
 
-  scenarios.run(main, autostart: false, () => expect_the_same_at_once(["J"] + keys))
+  run(() => expect_the_same_at_once(["J"] + keys))
 }
 
-test "random keys do the same whether they come all at once or I wait for the screen"
-    with scenarios {
+test "random keys do the same whether they come all at once or I wait for the screen" {
   set_time_limit(120s)
   var rng = random.new(each(0..20)), keys: List<Text> = ["J"]
   for _ in 0..4 {
@@ -883,5 +833,5 @@ test "random keys do the same whether they come all at once or I wait for the sc
     for _ in 0..8 { keys.push(key_choices[rng.below(key_choices.size)]) }
   }
 
-  scenarios.run(main, autostart: false, () => expect_the_same_at_once(keys))
+  run(() => expect_the_same_at_once(keys))
 }
