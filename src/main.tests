@@ -4,15 +4,13 @@ import server/scenarios { becomes_true, read_file, read_file_bytes, write_file }
 import ./key_codes {
   backspace, ctrl_c, delete, down, escape, left, page_down, right, shift_down, to_end, up,
 }
-import ./notation { a_to_z, outline_of, welsh }
+import ./notation { a_to_z, welsh }
 import ./whole_program/driver { ending_of, press, quit, run, screen, start, stop, type_and_wait }
+import ./whole_program/tables { a_b, b_a, one_reading, only_b, table_of, two_readings }
 
 with scenarios
 
 const stopped = "alphabet: stopped before saving, so the table is printed instead\n"
-const a_b = "position,variant,spelling\n1,0,a\n2,0,b\n"
-const b_a = "position,variant,spelling\n1,0,b\n2,0,a\n"
-const only_b = "position,variant,spelling\n1,0,b\n"
 
 test "a new table starts from a to z, and opens again as it was saved" {
   run(() => {
@@ -23,7 +21,7 @@ test "a new table starts from a to z, and opens again as it was saved" {
     press(first, "vá\r", "unsaved changes")
     press(first, "s", "Saved")
     quit(first, "q")
-    expect read_file("order.csv") is some(saved) and saved.contains("1,0,a\n1,1,á\n2,0,b\n")
+    expect read_file("order.csv") == table_of("a/á b c {d_to_z}")
     expect screen(start()).contains("└ á")
   })
 }
@@ -60,9 +58,9 @@ test "when two editors save at once, one is asked before replacing the other's o
 
 // What someone else may leave in the table's place. Only the first three are valid tables.
 const their_files: List<List<u8>> = [
-  concat(["position,variant,spelling\n1,0,x\n"]),
-  concat(["position,variant,spelling\n1,0,a\n1,1,b\n"]),
-  concat(["position,variant,spelling\n"]),
+  concat([table_of("x")]),
+  concat([table_of("a/b")]),
+  concat([table_of("")]),
   concat(["{a_b}2,0,c\n"]),
   concat(["{a_b}3,0,\"c"]),
   concat(["Bangor\nConwy\n"]),
@@ -222,11 +220,6 @@ test "after SIGTERM, unsaved work is printed and the table is left alone" {
   })
 }
 
-const before_the_last_reading =
-  "position,variant,spelling,sorts_as\n1,0,a,\n1,1,ä,\n2,0,e,\n3,0,s,\n,,ß,s s\n"
-
-const two_readings = "{before_the_last_reading},,æ,a e\n"
-
 test "a table opens with its readings, and has three columns once they're deleted" {
   run(() => {
     write_file("order.csv", two_readings)
@@ -234,7 +227,7 @@ test "a table opens with its readings, and has three columns once they're delete
     press(workshop, "", "æ = a e")
     press(workshop, "{to_end}dd", "unsaved changes")
     press(workshop, "s", "Saved")
-    expect read_file("order.csv") == "position,variant,spelling\n1,0,a\n1,1,ä\n2,0,e\n3,0,s\n"
+    expect read_file("order.csv") == table_of("a/ä e s")
   })
 }
 
@@ -242,7 +235,7 @@ test "a save asks if someone else has changed only a reading" {
   run(() => {
     write_file("order.csv", two_readings)
     workshop = start()
-    theirs = "{before_the_last_reading},,æ,ä e\n"
+    theirs = table_of("a/ä e s; ß = s s; æ = ä e")
     write_file("order.csv", theirs)
     press(workshop, "s", "Replace the table?")
     expect read_file("order.csv") == theirs
@@ -254,7 +247,7 @@ test "the table that's printed after SIGTERM has its readings" {
     write_file("order.csv", two_readings)
     workshop = start()
     press(workshop, "{to_end}d", "unsaved changes")
-    expect stop(workshop) == "{stopped}{before_the_last_reading}"
+    expect stop(workshop) == "{stopped}{one_reading}"
     expect read_file("order.csv") == two_readings
   })
 }
@@ -350,6 +343,14 @@ test "a table that can't be read isn't taken for a new one" {
 
 const with_output = "order.csv -i towns.txt -o out.txt"
 
+// Runs the scene with two towns in towns.txt. They sort as Aber, Bala until `J` moves a below b.
+fn run_with_towns(scene: fn()) {
+  run(() => {
+    write_file("towns.txt", "Bala\nAber\n")
+    scene()
+  })
+}
+
 test "s writes each name as it was typed, on a line of its own" {
   run(() => {
     write_file("towns.txt", "# Towns\r\nRhyl\r\n\r\n  Y Bala \r\nconwy\r\nConwy\r\nRhyl\r\n")
@@ -364,7 +365,7 @@ test "the output is written while the lists disagree, and changes only at a save
   towns = "Bala\nBangor\nBetws-y-coed\nLlanberis\nLlanelli\nLlangefni\nLlangollen\nLlanidloes\n"
   misread = "Bangor\nBala\nBetws-y-coed\nLlangefni\nLlangollen\nLlanberis\nLlanelli\nLlanidloes\n"
   run(() => {
-    write_file("order.csv", order_table.encode(outline_of(welsh)))
+    write_file("order.csv", table_of(welsh))
     write_file("towns.txt", towns)
     workshop = start("{with_output} -t towns.txt")
     press(workshop, "s", "Saved, with 2 problems left. Wrote 8 words to out.txt.")
@@ -378,8 +379,7 @@ test "the output is written while the lists disagree, and changes only at a save
 }
 
 test "quitting writes the output only if it saves" {
-  run(() => {
-    write_file("towns.txt", "Bala\nAber\n")
+  run_with_towns(() => {
     write_file("out.txt", "Aber\nBala\nConwy\n")
     quit(start(with_output), "q")
     quit(start(with_output), "Jqd")
@@ -408,8 +408,7 @@ test "each save writes the words that were last read, though the order is the sa
 }
 
 test "if someone else has created the table, the output waits for y" {
-  run(() => {
-    write_file("towns.txt", "Bala\nAber\n")
+  run_with_towns(() => {
     workshop = start(with_output)
     write_file("order.csv", b_a)
     press(workshop, "s", "Replace the table?")
@@ -421,8 +420,7 @@ test "if someone else has created the table, the output waits for y" {
 }
 
 test "if the output can't be written on quitting, the order is saved and the workshop stays open" {
-  run(() => {
-    write_file("towns.txt", "Bala\nAber\n")
+  run_with_towns(() => {
     workshop = start("order.csv -i towns.txt -o print/out.txt")
     press(workshop, "Jqs", "Saved. print/out.txt wasn't written: no such file or folder")
     expect screen(workshop).contains("order.csv  saved")
@@ -435,9 +433,8 @@ test "if the output can't be written on quitting, the order is saved and the wor
 }
 
 test "whatever fails during a save, the output is whole, and is only new if the table is" {
-  run(() => {
+  run_with_towns(() => {
     write_file("order.csv", a_b)
-    write_file("towns.txt", "Bala\nAber\n")
     write_file("out.txt", "Conwy\n")
     workshop = start(with_output)
     press(workshop, "J", "unsaved changes")
@@ -457,9 +454,8 @@ test "whatever fails during a save, the output is whole, and is only new if the 
 }
 
 test "when two editors save at once, the output has the order that's in the table" {
-  run(() => {
+  run_with_towns(() => {
     write_file("order.csv", a_b)
-    write_file("towns.txt", "Bala\nAber\n")
     editors = [start(with_output), start(with_output)]
     press(editors[0], "J", "unsaved changes")
     press(editors[1], "ax\r", "unsaved changes")
@@ -496,15 +492,14 @@ test "the output never replaces the table or a list" {
   })
 }
 
-const x_y = "position,variant,spelling\n1,0,x\n2,0,y\n"
+const x_y = table_of("x y")
 const over_their_table = "order.csv -i towns.txt -o theirs.csv"
 const holds_a_table = "theirs.csv wasn't written: it holds a table"
 
 test "the output doesn't replace someone else's table, whenever that was put there" {
   when = each("before the start", "after the start", "after a save")
   is_saved_by_y = each(false, true)
-  run(() => {
-    write_file("towns.txt", "Bala\nAber\n")
+  run_with_towns(() => {
     if when == "before the start" { write_file("theirs.csv", x_y) }
     workshop = start(over_their_table)
     if when == "after a save" { press(workshop, "s", "Wrote 2 words") }
@@ -529,8 +524,7 @@ test "a file is kept from the output if it begins with a table's heading" {
     "position,variant,spelling",
     "position,variant,spelling\n1,0,x\n7,0\n",
   )
-  run(() => {
-    write_file("towns.txt", "Bala\nAber\n")
+  run_with_towns(() => {
     write_file("theirs.csv", theirs)
     press(start(over_their_table), "s", holds_a_table)
     expect read_file("theirs.csv") == theirs
@@ -546,8 +540,7 @@ const files_that_are_not_tables: List<List<u8>> = [
 
 test "any other file is replaced by the output without asking" {
   before = files_that_are_not_tables[each(0..files_that_are_not_tables.size)]
-  run(() => {
-    write_file("towns.txt", "Bala\nAber\n")
+  run_with_towns(() => {
     write_file("out.txt", before)
     press(start(with_output), "s", "Saved. Wrote 2 words to out.txt.")
     expect read_file("out.txt") == "Aber\nBala\n"
@@ -556,8 +549,7 @@ test "any other file is replaced by the output without asking" {
 
 test "a table that's saved at the same moment as my output isn't replaced by it" {
   is_saved_by_y = each(false, true)
-  run(() => {
-    write_file("towns.txt", "Bala\nAber\n")
+  run_with_towns(() => {
     mine = start(over_their_table)
     other = start("theirs.csv")
     if is_saved_by_y {
@@ -578,8 +570,7 @@ test "a table that's saved at the same moment as my output isn't replaced by it"
 }
 
 test "two editors with their own tables can write one output at the same moment" {
-  run(() => {
-    write_file("towns.txt", "Bala\nAber\n")
+  run_with_towns(() => {
     write_file("other.csv", b_a)
     editors = [start(with_output), start("other.csv -i towns.txt -o out.txt")]
     simulate(only: [], () => {
@@ -599,8 +590,7 @@ test "quitting says that the output wasn't written, and exits with 1" {
   (keys, last_keys) = each(("", "sq"), ("", "sJqd"), ("Jqs", "q"))
   (arguments, line) =
     each((into_missing_folder, no_such_folder), (over_their_table, "alphabet: {holds_a_table}\n"))
-  run(() => {
-    write_file("towns.txt", "Bala\nAber\n")
+  run_with_towns(() => {
     write_file("theirs.csv", x_y)
     workshop = start(arguments)
     type_and_wait(workshop, keys)
@@ -611,8 +601,7 @@ test "quitting says that the output wasn't written, and exits with 1" {
 }
 
 test "quitting says nothing if the output was written at last, or was never tried" {
-  run(() => {
-    write_file("towns.txt", "Bala\nAber\n")
+  run_with_towns(() => {
     quit(start(into_missing_folder), "Jqd")
 
     mended = start(into_missing_folder)
@@ -641,8 +630,7 @@ test "however I save and leave, the last attempt at the output decides what I'm 
   first = (each(Attempt.all), each(Obstacle.all))
   second = (each(Attempt.all), each(Obstacle.all))
   leaving = each("qd", "Jqd", "a signal")
-  run(() => {
-    write_file("towns.txt", "Bala\nAber\n")
+  run_with_towns(() => {
     workshop = start(with_output)
     var last_met = Obstacle.nothing
     for (attempt, obstacle) in [first, second] {
@@ -708,9 +696,6 @@ test "--help has --output" {
     expect scenarios.run_command("--help").stdout.contains("-o, --output FILE")
   })
 }
-
-// The table that has these letters, which are parted by spaces.
-fn table_of(letters: Str) -> Text { order_table.encode(outline_of(letters)) }
 
 const d_to_z = "d e f g h i j k l m n o p q r s t u v w x y z"
 
