@@ -1,12 +1,12 @@
-// These tests run the real main on a fake terminal and disk. Time is simulated.
+// Keys that have had to wait for the screen, and so arrive together.
 import random
 import server/scenarios { read_file, write_file }
-import ./key_codes {
+import ../key_codes {
   backspace, ctrl_c, delete, down, escape, left, page_down, right, shift_down, to_end, up,
 }
-import ./notation { a_to_z }
-import ./whole_program/driver { press, run, screen, start, type_and_wait }
-import ./whole_program/tables { a_b, only_b, table_of }
+import ../notation { a_to_z }
+import ./driver { press, run, screen, start, type_and_wait }
+import ./tables { a_b, only_b, table_of }
 
 with scenarios
 
