@@ -2,6 +2,7 @@
 import io
 import random
 import system { FakeDisk }
+import extra/tui
 import ./app { Lists }
 import ./index
 import ./key_codes { down, escape, left, page_down, right, shift_down, shift_up, to_end, up }
@@ -11,21 +12,30 @@ import ./word_list { WordList }
 
 with Fs, Disk, FileInfo, FileControl = FakeDisk.new()
 
-// Types the keys, and returns the text on the screen.
-fn press(edit app: App, keys: Str) -> Text {
-  var session = ui.Session.new((80, 24))
+const usual_size = (80, 24)
+
+// Types the keys, and draws the screen.
+fn render(edit app: App, edit session: ui.Session, keys: Str) -> tui.Frame {
   session.send_keys(keys)
-  frame = session.render((edit provider) => with ui.View = edit provider {
+  session.render((edit provider) => with ui.View = edit provider {
     show(edit app, Paths { table: "order.csv" })
   })
-
-  frame.text()
 }
 
-test "letters are numbered, with their variants nested under them" {
-  var app = App.new(outline_of("a/á ch"))
-  lines = press(edit app, "").lines().map(line => copy line)
-  expect lines[2].contains("  1 a") and lines[3].contains("└ á") and lines[4].contains("  2 ch")
+// Types the keys into a new session, and returns the text on the screen.
+fn press(edit app: App, keys: Str) -> Text {
+  var session = ui.Session.new(usual_size)
+  render(edit app, edit session, keys).text()
+}
+
+// Types the keys, and then scrolls down a step at a time. Returns all the screens that were shown.
+fn scroll_through(edit app: App, keys: Str, steps: Size) -> Text {
+  var session = ui.Session.new(usual_size), shown = ""
+  for step in 0..=steps {
+    shown.add(render(edit app, edit session, if step == 0 { keys } else { down }).text())
+  }
+
+  shown
 }
 
 // Types the keys into a workshop that starts with this outline, and returns the outline after that.
@@ -33,6 +43,39 @@ fn arranged(notation: Str, keys: Str) -> Text {
   var app = App.new(outline_of(notation))
   _ = press(edit app, keys)
   notation_of(app.outline)
+}
+
+// Whether one line of the screen has all of these parts.
+fn has_line(screen: Str, parts: [Str]) -> Bool {
+  screen.lines().any(line => parts.all(part => line.contains(part)))
+}
+
+// Throughout this file, a list's words have commas between them.
+fn list_of(name: Str, words: Str) -> WordList { word_list.parse(name, words.replace(",", "\n")) }
+
+fn with_sample(notation: Str, words: Str) -> App {
+  App.new(outline_of(notation), Lists { sample: list_of("sample", words) })
+}
+
+fn with_trusted(notation: Str, words: Str) -> App {
+  App.new(outline_of(notation), Lists { trusted: [list_of("atlas", words)] })
+}
+
+// The names are the trusted list, and the sample has them reversed.
+fn with_names(notation: Str, names: Str) -> App {
+  atlas = list_of("atlas", names)
+  sample = WordList { words: atlas.words.reversed() }
+  App.new(outline_of(notation), Lists { sample, trusted: [atlas] })
+}
+
+fn index_names(app: App) -> Text {
+  app.index.map(entry => app.lists.sample.words[entry.word].text[..]).join(",")
+}
+
+test "letters are numbered, with their variants nested under them" {
+  var app = App.new(outline_of("a/á ch"))
+  lines = press(edit app, "").lines().map(line => copy line)
+  expect lines[2].contains("  1 a") and lines[3].contains("└ á") and lines[4].contains("  2 ch")
 }
 
 test "the selection follows the row that's moved" {
@@ -83,22 +126,13 @@ test "d deletes one row, and a letter's first variant takes its place" {
   expect arranged("a b", "{down}ddd") == ""
 }
 
-fn with_sample(notation: Str, sample: Str) -> App {
-  App.new(outline_of(notation), Lists { sample: word_list.parse("sample", sample) })
-}
-
-// Whether one line of the screen has all of these parts.
-fn has_line(screen: Str, parts: [Str]) -> Bool {
-  screen.lines().any(line => parts.all(part => line.contains(part)))
-}
-
 test "the index shows how each word is split, and what isn't listed" {
   var app = with_sample("a b l ll n", "Llan-bâl")
   expect has_line(press(edit app, ""), ["Llan-bâl", "ll·a·n·b·â?·l"])
 }
 
 test "a long name is shown to its end, where an unlisted letter is pointed out" {
-  var app = App.new(none, Lists { sample: word_list.parse("sample", "Saint-Germain-de-Longué") })
+  var app = App.new(none, Lists { sample: list_of("sample", "Saint-Germain-de-Longué") })
   screen = press(edit app, "")
   expect screen.contains("é?") and screen.count("é") == 2
 }
@@ -117,11 +151,7 @@ test "every letter of a name is shown, and each unlisted one is pointed out" (
   parts = List.filled_by(size, _ => rng.choice(["ŵ", "ŵ", "ñ", "ŵ-", "ŵ "]) else panic("empty"))
   name = parts.join("")
   var app = with_sample("a", name), session = ui.Session.new((columns, 24))
-  screen = session
-    .render((edit provider) => with ui.View = edit provider {
-      show(edit app, Paths { table: "order.csv" })
-    })
-    .text()
+  screen = render(edit app, edit session, "").text()
 
   expect screen.count("ŵ") == 2 * name.count("ŵ") and screen.count("ñ") == 2 * name.count("ñ")
   (above_the_keys, _) = screen.cut_text("shift+k")
@@ -129,7 +159,7 @@ test "every letter of a name is shown, and each unlisted one is pointed out" (
 }
 
 test "the index is sorted again after a move, and says how far each word went" {
-  var app = with_sample("a b c", "Cab\nBab\nAbba\nBaa")
+  var app = with_sample("a b c", "Cab,Bab,Abba,Baa")
   screen = press(edit app, "J")
   expect app.index.map(entry => entry.word) == [1, 3, 2, 0]
   expect screen.contains("4 words, 2 moved")
@@ -137,7 +167,7 @@ test "the index is sorted again after a move, and says how far each word went" {
 }
 
 test "a long index scrolls to a word that has moved" {
-  var app = with_sample("x y a", "x\n".repeat(60) + "Ay\nAx")
+  var app = with_sample("x y a", "x,".repeat(60) + "Ay,Ax")
   expect not press(edit app, "").contains("Ay")
   expect press(edit app, "J").contains("▲1  Ay")
 }
@@ -155,15 +185,8 @@ test "a move that does nothing isn't a step to undo, and a new change ends redoi
   expect arranged("a b c", "JudU") == "b c"
 }
 
-// The words have spaces between them.
-fn with_trusted(notation: Str, words: Str) -> App {
-  App.new(outline_of(notation), Lists {
-    trusted: [word_list.parse("atlas", words.replace(" ", "\n"))],
-  })
-}
-
 test "wrong placements are marked until they're mended" {
-  var app = with_trusted("b a c", "Aa Ba Ca")
+  var app = with_trusted("b a c", "Aa,Ba,Ca")
   screen = press(edit app, "")
   expect screen.contains("a must come before b") and screen.contains("Aa before Ba  atlas:1")
   expect screen.contains("✗  1 b") and screen.contains("✗  2 a") and screen.contains("   3 c")
@@ -174,7 +197,7 @@ test "wrong placements are marked until they're mended" {
 }
 
 test "a circle is shown with a pair of words for each step" {
-  var app = with_trusted("a b c", "Ab Bb Cc Ca")
+  var app = with_trusted("a b c", "Ab,Bb,Cc,Ca")
   screen = press(edit app, "")
   expect screen.contains("circle: c < a < b < c") and screen.contains("↻  2 b")
   expect screen.contains("c < a: Cc before Ca  atlas:3")
@@ -182,14 +205,14 @@ test "a circle is shown with a pair of words for each step" {
 }
 
 test "a pair that can't be met or can't be checked is a problem too" {
-  var app = with_trusted("a b", "Ab A Ö")
+  var app = with_trusted("a b", "Ab,A,Ö")
   screen = press(edit app, "")
   expect screen.contains("before its own beginning") and screen.contains("ö isn't listed")
 }
 
 test "an accent that stands alone can be seen, both before and after it's listed" {
   // Yoruba's ẹ́ has no character of its own.
-  words = word_list.parse("atlas", "Ẹ\u{301}ko\nẸba")
+  words = list_of("atlas", "Ẹ\u{301}ko,Ẹba")
   var app = App.new(outline_of("a b ẹ k o"), Lists { sample: words, trusted: [words] })
   screen = press(edit app, "")
   expect screen.contains("◌\u{301} isn't listed") and screen.contains("ẹ·◌\u{301}?·k·o")
@@ -200,17 +223,6 @@ test "a no-break space that's listed can be seen, and told from a space" {
   var app = App.new(outline_of("a"))
   screen = press(edit app, "a \ra\u{a0}\r")
   expect screen.contains("2 ␣") and screen.contains("3 [U+00A0]")
-}
-
-// The names have commas between them. They're the trusted list, and the sample has them reversed.
-fn with_names(notation: Str, names: Str) -> App {
-  atlas = word_list.parse("atlas", names.replace(",", "\n"))
-  sample = WordList { words: atlas.words.reversed() }
-  App.new(outline_of(notation), Lists { sample, trusted: [atlas] })
-}
-
-fn index_names(app: App) -> Text {
-  app.index.map(entry => app.lists.sample.words[entry.word].text[..]).join(",")
 }
 
 const turkish = "a b c ç d e f g ğ h ı i j k l m n o ö p r s ş t u ü v y z"
@@ -250,8 +262,8 @@ test "in Uzbek, o' and g' are found with any apostrophe, and saved with the plai
 
 test "an apostrophe that no spelling takes is skipped or pointed out, as it was typed" {
   var app = App.new(outline_of(uzbek), Lists {
-    sample: word_list.parse("sample", "Sa\u{2019}dulla\nSa\u{2bc}dulla"),
-    trusted: [word_list.parse("atlas", uzbek_names.replace(",", "\n"))],
+    sample: list_of("sample", "Sa\u{2019}dulla,Sa\u{2bc}dulla"),
+    trusted: [list_of("atlas", uzbek_names)],
   })
 
   for (keys, apostrophe) in [("", "\u{2bc}?"), ("a\u{2bc}\r", "\u{2bc}")] {
@@ -263,7 +275,7 @@ test "an apostrophe that no spelling takes is skipped or pointed out, as it was 
 }
 
 test "an apostrophe matches only itself for as long as it's listed" {
-  var app = with_sample("' ‘ a s", "s‘a\nsa\ns’a\ns'a")
+  var app = with_sample("' ‘ a s", "s‘a,sa,s’a,s'a")
   expect index_names(app) == "s’a,s'a,s‘a,sa"
   _ = press(edit app, "{down}d")
   expect index_names(app) == "s‘a,s’a,s'a,sa"
@@ -294,12 +306,12 @@ test "with no pairs to check, it doesn't say that they agree" {
 }
 
 test "g goes from a finding to its letter, ready to be moved" {
-  var app = with_trusted("a c b", "Bb Cc")
+  var app = with_trusted("a c b", "Bb,Cc")
   expect press(edit app, "\tgK").contains("agrees") and notation_of(app.outline) == "a b c"
 }
 
 test "Enter shows every pair behind a finding, and what to try" {
-  var app = with_trusted("a b", "Aaa Aab Aba Ba Bb Ab")
+  var app = with_trusted("a b", "Aaa,Aab,Aba,Ba,Bb,Ab")
   expect press(edit app, "").contains("+3 more")
   screen = press(edit app, "\t\r")
   expect screen.contains("No order of these letters") and screen.contains("Bb before Ab  atlas:5")
@@ -308,26 +320,11 @@ test "Enter shows every pair behind a finding, and what to try" {
   }
 }
 
-// Types the keys, and then scrolls down a step at a time. Returns all the screens that were shown.
-fn scroll_through(edit app: App, keys: Str, steps: Size) -> Text {
-  var session = ui.Session.new((80, 24)), shown = ""
-  for step in 0..=steps {
-    session.send_keys(if step == 0 { keys } else { down })
-    frame = session.render((edit provider) => with ui.View = edit provider {
-      show(edit app, Paths { table: "order.csv" })
-    })
-
-    shown.add(frame.text())
-  }
-
-  shown
-}
-
 const many = 60
 
 // Each list has two words, which begin as given and end with the list's number.
 fn numbered_lists(first: Str, second: Str) -> List<WordList> {
-  List.filled_by(many, at => word_list.parse("list{at}", "{first}{at}\n{second}{at}"))
+  List.filled_by(many, at => list_of("list{at}", "{first}{at},{second}{at}"))
 }
 
 test "all of a problem's pairs can be reached, however many screens they take" {
@@ -344,10 +341,10 @@ test "all of a problem's pairs can be reached, however many screens they take" {
 }
 
 test "a long circle is shown with every one of its steps" {
-  var app = with_trusted(a_to_z, "{a_to_z} a")
+  words = "{a_to_z} a".words().list()
+  var app = with_trusted(a_to_z, words.join(","))
   shown = scroll_through(edit app, "\t\r", 26)
   expect shown.contains("circle: z < a < b") and shown.contains("x < y < z")
-  words = "{a_to_z} a".words().list()
   for next in 1..words.size {
     (first, second) = (words[next - 1], words[next])
     expect shown.contains("{first} < {second}: {first} before {second}  atlas:{next}")
@@ -355,7 +352,7 @@ test "a long circle is shown with every one of its steps" {
 }
 
 test "the panel shows all of a circle's steps if there's room" {
-  var app = with_trusted("a b c d e f", "a b c d e f a")
+  var app = with_trusted("a b c d e f", "a,b,c,d,e,f,a")
   screen = press(edit app, "")
   expect screen.contains("circle: f < a < b < c < d < e < f")
   for at in 1..=6 { expect screen.contains("atlas:{at}") }
@@ -363,7 +360,7 @@ test "the panel shows all of a circle's steps if there's room" {
 
 test "every problem can be reached, however many screens they take" {
   var app = App.new(outline_of("a"), Lists {
-    trusted: List.filled_by(many, at => word_list.parse("list{at}", "Aa\nA")),
+    trusted: List.filled_by(many, at => list_of("list{at}", "Aa,A")),
   })
 
   shown = scroll_through(edit app, "\t", many)
@@ -372,23 +369,23 @@ test "every problem can be reached, however many screens they take" {
 }
 
 test "every word of the index can be reached, however many screens they take" {
-  var app = with_sample("a", List.filled_by(many, at => "A{at}.").join("\n"))
+  var app = with_sample("a", List.filled_by(many, at => "A{at}.").join(","))
   shown = scroll_through(edit app, "\t", many)
   for at in 0..many { expect shown.contains("A{at}.") }
 }
 
 test "Enter shows the pairs of the problem that's selected" {
-  var app = with_trusted("a b c d", "Ba Ab Da Ca Cd Cc")
+  var app = with_trusted("a b c d", "Ba,Ab,Da,Ca,Cd,Cc")
 
   // The panel behind shows only a problem's first pair.
   expect press(edit app, "\t{down}\r").contains("Cd before Cc  atlas:5")
 }
 
 test "a variant is pointed out if nesting it may be what's wrong" {
-  var nested = with_trusted("a n/ñ u", "Nu Ña")
+  var nested = with_trusted("a n/ñ u", "Nu,Ña")
   expect press(edit nested, "").contains("n and ñ count as one letter here")
 
-  var tie_break = with_trusted("a n/ñ u", "Ña Na")
+  var tie_break = with_trusted("a n/ñ u", "Ña,Na")
   screen = press(edit tie_break, "\t\r")
   expect screen.contains("Unnest the variant") and not screen.contains("count as one")
 }
@@ -403,7 +400,7 @@ test "readings follow the letters, unnumbered, in the order added" {
 }
 
 test "the index shows a reading's parts, which sort wherever they now are" {
-  var app = with_sample(q_and_x, "cha\nxh\nha\nqa")
+  var app = with_sample(q_and_x, "cha,xh,ha,qa")
   screen = press(edit app, "")
   expect index_names(app) == "qa,ha,xh,cha"
   expect has_line(screen, ["qa", " (c·h)·a "]) and has_line(screen, ["xh", " (k·c)·h "])
@@ -412,7 +409,7 @@ test "the index shows a reading's parts, which sort wherever they now are" {
 }
 
 test "in Uzbek, a reading parts n from g', with any apostrophe" {
-  var app = with_sample("{uzbek}; ng' = n g'", "Qo'qon\nQo\u{2bb}ng\u{2bb}irot\nQo'ng'irot")
+  var app = with_sample("{uzbek}; ng' = n g'", "Qo'qon,Qo\u{2bb}ng\u{2bb}irot,Qo'ng'irot")
   expect press(edit app, "").count(" q·o'·(n·g')·i·r·o·t ") == 2
   expect index_names(app) == "Qo\u{2bb}ng\u{2bb}irot,Qo'ng'irot,Qo'qon"
 }
@@ -446,12 +443,8 @@ test "on a reading, a adds after the last family, and v is refused" {
 
 test "the selected reading is picked out in the index, and so is a selected part" {
   (keys, expected) = each((to_end, "(kc)"), ("{to_end}{up}", "(ch)"), (down, "ccc"))
-  var app = with_sample(q_and_x, "qa\nxh\nca"), session = ui.Session.new((80, 24))
-  session.send_keys(keys)
-  frame = session.render((edit provider) => with ui.View = edit provider {
-    show(edit app, Paths { table: "order.csv" })
-  })
-
+  var app = with_sample(q_and_x, "qa,xh,ca"), session = ui.Session.new(usual_size)
+  frame = render(edit app, edit session, keys)
   picked = frame.runs().flat_map(line => line.filter(run => run.style.underline))
   expect picked.map(run => copy run.text).join("") == expected
 }
@@ -489,7 +482,7 @@ test "two readings put the Welsh names in order, and can be undone" {
 test "in German, ß sorts as ss in the trusted lists too" {
   var app = with_trusted(
     a_to_z,
-    "Giesen Gießen Giesten Großalmerode Grosselfingen Großenhain Meisenheim Meißen",
+    "Giesen,Gießen,Giesten,Großalmerode,Grosselfingen,Großenhain,Meisenheim,Meißen",
   )
   expect press(edit app, "=ß = s s\r").contains("agrees with 7 pairs")
 }
@@ -558,23 +551,23 @@ fn given_readings(screen: Str) -> Text {
 
 test "a reading is given only if a deciding letter came from it" {
   (words, expected) = each(
-    ("x a", "x = c a"),
-    ("c y", "y = b b a"),
-    ("x y", "x = c a; y = b b a"),
+    ("x,a", "x = c a"),
+    ("c,y", "y = b b a"),
+    ("x,y", "x = c a; y = b b a"),
     // The last part decides, after a skipped character and another reading.
-    ("x-bbb x-y", "y = b b a"),
+    ("x-bbb,x-y", "y = b b a"),
     // Two parts of one reading decide.
-    ("by y", "y = b b a"),
+    ("by,y", "y = b b a"),
     // A variant decides.
-    ("z x", "z = c á; x = c a"),
+    ("z,x", "z = c á; x = c a"),
     // The deciding letters are just before a reading, or just after one.
-    ("bx ax", ""),
-    ("zb xa", ""),
+    ("bx,ax", ""),
+    ("zb,xa", ""),
     // Both steps of a circle have one, though the second is met.
-    ("x a z", "x = c a; z = c á"),
+    ("x,a,z", "x = c a; z = c á"),
     // These pairs are neither misplaced nor circular.
-    ("xb x", ""),
-    ("ö x", ""),
+    ("xb,x", ""),
+    ("ö,x", ""),
   )
   var app = with_trusted("a/á b c; x = c a; y = b b a; z = c á", words)
   expect app.findings.size == 1
@@ -627,15 +620,11 @@ test "whatever is pressed, on a screen of any size, the results are for the curr
   columns: Extent,
   rows: Extent,
 ) {
-  words = word_list.parse("atlas", "Ba\nAb\nÁa\nAa\nA\nCha\nCö\nCa\nBa\n-\n\x1b[2J\n字")
+  words = list_of("atlas", "Ba,Ab,Áa,Aa,A,Cha,Cö,Ca,Ba,-,\x1b[2J,字")
   var app = App.new(outline_of("a/á b c h"), Lists { sample: words, trusted: [words] })
   var session = ui.Session.new((columns, rows))
   for choice in choices {
-    session.send_keys(key_choices[choice])
-    frame = session.render((edit provider) => with ui.View = edit provider {
-      show(edit app, Paths { table: "order.csv" })
-    })
-
+    frame = render(edit app, edit session, key_choices[choice])
     expect not frame.text().contains("\x1b")
     expect app.selected < max(app.outline.item_count(), 1)
     expect app.index.map(entry => entry.word)
