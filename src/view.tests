@@ -180,6 +180,12 @@ test "u undoes each kind of change, and U makes it again" {
   expect arranged("a/á b", "{keys}uuUU") == changed
 }
 
+test "undoing selects the row that had been moved" {
+  var app = App.new(outline_of("a b c d"))
+  expect press(edit app, "{down}J{to_end}uds").contains("Saved.")
+  expect io.read_text("order.csv") == "position,variant,spelling\n1,0,a\n2,0,c\n3,0,d\n"
+}
+
 test "a move that does nothing isn't a step to undo, and a new change ends redoing" {
   expect arranged("a b", "JJJu") == "a b"
   expect arranged("a b c", "JudU") == "b c"
@@ -298,6 +304,12 @@ test "a listed space is found in names that were typed with a no-break space" {
 
   _ = press(edit app, "d")
   expect index_names(app) == "Sandia,{saints}"
+}
+
+test "a soft hyphen parts a letter group, and a listed hyphen matches no other" {
+  (soft, no_break) = ("C\u{ad}hwilog", "Pen\u{2011}y\u{2011}bont")
+  app = with_sample("- {welsh}", "Chwilog,Conwy,{soft},{no_break},Penarth,Pen-y-bont")
+  expect index_names(app) == "{soft},Conwy,Chwilog,Pen-y-bont,Penarth,{no_break}"
 }
 
 test "with no pairs to check, it doesn't say that they agree" {
@@ -489,6 +501,22 @@ test "in German, ß sorts as ss in the trusted lists too" {
 
 test "a reading's capitals and accents are treated as in any spelling" {
   expect arranged("ı i ä", "=E\u{301}I  =\u{a0}I A\u{308} \r") == "ı i ä; éi = i ä"
+}
+
+test "a reading that's typed with I misses a name whose I is ı" {
+  var app = with_sample("a ı i k q r", "Iraq")
+  screen = press(edit app, "=Iraq = ı r a k\r")
+  expect screen.contains("│ iraq = ı r a k") and has_line(screen, ["Iraq", " ı·r·a·q "])
+  expect has_line(press(edit app, "=ıraq = ı r a k\r"), ["Iraq", " (ı·r·a·k) "])
+}
+
+test "a curly apostrophe in a reading stops matching the plain one in every name" {
+  var app = with_sample("{a_to_z} o' g'", "Zomin,O\u{2018}rtaovul,Pop")
+  expect index_names(app) == "Pop,Zomin,O\u{2018}rtaovul"
+  _ = press(edit app, "=ng\u{2018} = n g'\r")
+  expect index_names(app) == "O\u{2018}rtaovul,Pop,Zomin"
+  _ = press(edit app, "u")
+  expect index_names(app) == "Pop,Zomin,O\u{2018}rtaovul"
 }
 
 test "= may itself be a reading's spelling or a part" {

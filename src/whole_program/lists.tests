@@ -1,9 +1,21 @@
 // Reading the index and the trusted lists, at the start and after r.
-import server/scenarios { write_file }
+import server/scenarios { read_file, write_file }
 import ./driver { press, run, screen, start }
 import ./tables { a_b }
 
 with scenarios
+
+test "a name that begins with # is left out, and an empty trusted list isn't pointed out" {
+  run(() => {
+    write_file("towns.txt", "Zed\nÉcija\n#1 Road\nAber\n")
+    write_file("empty.txt", "")
+    write_file("atlas.txt", "Aber\nBala\n")
+    workshop = start("order.csv -i towns.txt -t empty.txt -t atlas.txt -o out.txt")
+    press(workshop, "", "✓ The order agrees with 1 pair of words.")
+    press(workshop, "s", "Saved. Wrote 3 words")
+    expect read_file("out.txt") == "Aber\nZed\nÉcija\n"
+  })
+}
 
 test "r reads the lists again, and keeps the old ones if it can't" {
   run(() => {

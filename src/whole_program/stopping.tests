@@ -1,7 +1,7 @@
 // What becomes of unsaved work when the editor quits, or a signal stops the program.
 import server/scenarios { read_file, write_file }
 import ../key_codes { ctrl_c, to_end }
-import ./driver { press, quit, run, screen, start, stop }
+import ./driver { press, quit, run, screen, start, stop, type_and_wait }
 import ./tables { a_b, b_a, one_reading, two_readings }
 
 with scenarios
@@ -49,5 +49,24 @@ test "the table that's printed after SIGTERM has its readings" {
     press(workshop, "{to_end}d", "unsaved changes")
     expect stop(workshop) == "{stopped}{one_reading}"
     expect read_file("order.csv") == two_readings
+  })
+}
+
+test "SIGTERM prints nothing if there's nothing unsaved" {
+  keys = each("", "Js", "Ju")
+  run(() => {
+    write_file("order.csv", a_b)
+    workshop = start()
+    type_and_wait(workshop, keys)
+    expect stop(workshop) == ""
+  })
+}
+
+test "SIGTERM prints the table without what's being typed into a dialog" {
+  run(() => {
+    write_file("order.csv", a_b)
+    workshop = start()
+    press(workshop, "Jach", "Add letters")
+    expect stop(workshop) == "{stopped}{b_a}"
   })
 }
