@@ -4,15 +4,10 @@ import extra/term_ui as ui
 import ./app { App }
 import ./files { ChangedElsewhere, OutputClash, Paths }
 
-// Whether the index is being written where the command line said, knowing of its other files.
-spec fn is_output(paths: Paths, given: Paths, path: Path) -> Bool {
-  identical(given, paths) and paths.output is some(output) and identical(path, output.path)
-}
-
 // Whether the app knows how an attempt to write the output went, or with none, is as it was.
 spec fn remembers_output(app: App, before: App) -> Bool {
-  if Paths.write_index called {
-    (app.output_failure is none) == (Paths.write_index returned _)
+  if Paths.write_output called {
+    (app.output_failure is none) == (Paths.write_output returned _)
   } else {
     app.output_failure == before.output_failure
   }
@@ -21,15 +16,15 @@ spec fn remembers_output(app: App, before: App) -> Bool {
 // Returns whether the table was saved and any output was written. If not, the editor is told or
 // asked.
 pub fn save(edit app: App, paths: Paths) -> Bool {
-  // The index is written only after the table is saved, and always then, if there's an output.
-  claim before Paths.write_index(given, path, written) {
-    is_output(paths, given, path) and Paths.save_table(letters: written.outline) returned _
+  // The output is written only after the table is saved, and always then, if there is one.
+  claim before Paths.write_output(given, written) {
+    identical(given, paths) and Paths.save_table(letters: written.outline) returned _
   }
 
   claim result
-    == (Paths.save_table returned _ and (paths.output is none or Paths.write_index returned _))
+    == (Paths.save_table returned _ and (paths.output is none or Paths.write_output returned _))
   claim if paths.output is not none {
-    after Paths.save_table returned _ { Paths.write_index called }
+    after Paths.save_table returned _ { Paths.write_output called }
   }
 
   claim remembers_output(app, old app)
@@ -48,12 +43,12 @@ pub fn save(edit app: App, paths: Paths) -> Bool {
 }
 
 pub fn overwrite(edit app: App, paths: Paths) {
-  claim before Paths.write_index(given, path, written) {
-    is_output(paths, given, path) and Paths.overwrite_table(letters: written.outline) returned _
+  claim before Paths.write_output(given, written) {
+    identical(given, paths) and Paths.overwrite_table(letters: written.outline) returned _
   }
 
   claim if paths.output is not none {
-    after Paths.overwrite_table returned _ { Paths.write_index called }
+    after Paths.overwrite_table returned _ { Paths.write_output called }
   }
 
   claim remembers_output(app, old app)
@@ -66,10 +61,10 @@ pub fn overwrite(edit app: App, paths: Paths) {
 fn finish_saving(edit app: App, paths: Paths) -> Bool {
   app.mark_saved()
   output = paths.output else return true
-  paths.write_index(output.path, app) catch e {
+  paths.write_output(app) catch e {
     reason: Text = match e {
       OutputClash(clash) => clash.message
-      io.Error(error) => error.unquoted().trim_prefix("{output.path}: ")
+      io.Error(error) => without_path(error, output.path)
     }
 
     app.mark_output_not_written(output.name, reason)
@@ -79,6 +74,10 @@ fn finish_saving(edit app: App, paths: Paths) -> Bool {
   app.mark_output_written(output.name)
   true
 }
+
+// An error's text begins with its path, but the notice has already named the output, as the editor
+// gave it. Any other path, or a note after it, stays as part of the reason.
+fn without_path(error: io.Error, path: Path) -> Text { error.unquoted().trim_prefix("{path}: ") }
 
 fn not_saved(edit app: App, reason: io.Error) {
   app.open(:closed)

@@ -7,6 +7,7 @@ import ./order_table
 import ./outline { Outline }
 import ./word_list { WordList }
 
+// `index` is the file of sample words, which is only read. Their sorted copy is the `output`.
 pub data Paths {
   table: Path,
   index: Path? = none,
@@ -94,13 +95,15 @@ pub fn Paths.overwrite_table(self, letters: Outline) {
 }
 
 // Call this after saving the table, since a new one can't be recognized until it exists.
-pub fn Paths.write_index(self, output: Path, app: App) {
+pub fn Paths.write_output(self, app: App) {
+  proved require @output is not none
   claim never uses files except [files.read, save_unless_table]
   claim if succeeds { save_unless_table returned _ }
 
   // What's written is the index that's on the screen, which has each word once, in order.
   claim before save_unless_table(path, contents) {
-    identical(path, output)
+    @output is some(given)
+      and identical(path, given.path)
       and contents == index.as_text(app.index, app.lists.sample.words).bytes
       and index.is_sorted(app.index, app.outline, app.lists.sample.words)
   }
@@ -112,6 +115,7 @@ pub fn Paths.write_index(self, output: Path, app: App) {
       and every list in @trusted { io.is_same_file(path, list) returned false }
   }
 
+  output = @output?.path else panic("there's an output")
   if io.is_same_file(output, @table) { fail OutputClash.order_table }
   if @index is some(path) and io.is_same_file(output, path) { fail OutputClash.index }
   for path in @trusted {

@@ -29,21 +29,21 @@ Options is cli.Cli {
   output as "-o --output FILE"
 }
 
-// There's one way to write the sorted index. There are two to write the table, and the one that
+// There's one way to write the output. There are two to write the table, and the one that
 // doesn't check first is the view's alone.
 claim never uses files except [
   files.read,
   Paths.save_table,
   Paths.overwrite_table,
-  Paths.write_index,
+  Paths.write_output,
 ]
 
 claim never uses Paths.overwrite_table except [view.show]
 
-// The table and the index are only written by the commands that write them together.
+// The table and the output are only written by the commands that write them together.
 claim never uses Paths.save_table except [commands.save]
 claim never uses Paths.overwrite_table except [commands.overwrite]
-claim never uses Paths.write_index except [commands.save, commands.overwrite]
+claim never uses Paths.write_output except [commands.save, commands.overwrite]
 
 // How long the program has to finish after a signal such as SIGTERM. It has to outlast one move,
 // which can't be interrupted, and takes seconds with a large index on a busy machine.
