@@ -155,23 +155,41 @@ fn save_unless_table(path: Path, contents: [u8]) {
   // A device or a pipe can't hold a table, and reading one might never end.
   if io.stat(path) is some(stat) and stat.kind is not :file { return io.save(path, contents) }
 
-  var looks = 0
-  loop {
+  var attempt = replace_unless_table(path, contents), looks = 1
+  while attempt is :changed(_) and looks < max_looks {
+    attempt = replace_unless_table(path, contents)
     looks += 1
-    before = file_changes.snapshot(path)
-    if before.bytes is some(bytes) and order_table.has_header(bytes.utf8_lossy()) {
-      fail OutputClash.other_table
-    }
-
-    // This takes turns with other editors' saves, so their table can't slip in after that look.
-    before.replace_if_unchanged(path, contents) catch e {
-      match e.reason {
-        :changed if looks < max_looks => continue
-        :invalid => io.save(path, contents)  // A name such as /dev/fd/3 is only written directly.
-        else => fail e
-      }
-    }
-
-    return
   }
+
+  match attempt {
+    :replaced => {}
+    :changed(error) => fail error
+    :needs_direct_write => io.save(path, contents)
+  }
+}
+
+// How an attempt to replace a file went, once a look had found no table there.
+type Attempt =
+  | replaced
+  // Someone changed the file after that look.
+  | changed(io.Error)
+  // It has a name such as /dev/fd/3, which no new file can take.
+  | needs_direct_write
+
+fn replace_unless_table(path: Path, contents: [u8]) -> Attempt {
+  before = file_changes.snapshot(path)
+  if before.bytes is some(bytes) and order_table.has_header(bytes.utf8_lossy()) {
+    fail OutputClash.other_table
+  }
+
+  // This takes turns with other editors' saves, so their table can't slip in after that look.
+  before.replace_if_unchanged(path, contents) catch e {
+    return match e.reason {
+      :changed => :changed(e)
+      :invalid => :needs_direct_write
+      else => fail e
+    }
+  }
+
+  :replaced
 }

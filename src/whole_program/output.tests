@@ -1,4 +1,5 @@
 // Writing the sorted index with --output, and what happens if it can't be written.
+import sim
 import server/scenarios { read_file, write_file }
 import ../key_codes { escape }
 import ../notation { welsh }
@@ -150,6 +151,28 @@ test "two editors with their own tables can write one output at the same moment"
 
     expect editors.all(editor => screen(editor).contains("Wrote 2 words"))
     expect read_file("out.txt") == "Aber\nBala\n" or read_file("out.txt") == "Bala\nAber\n"
+  })
+}
+
+// A save makes fewer file operations than this.
+const operation_limit = 60
+
+test "the output is looked at again if another program changes it during a save" {
+  operation = each(1..=operation_limit)
+  run_with_towns(() => {
+    write_file("out.txt", "Conwy\n")
+    workshop = start(with_output)
+    (_, change) = sim.pause_at_file_operation(
+      operation,
+      1s,
+      () => press(workshop, "s", "Saved. Wrote 2 words to out.txt."),
+      _ => write_file("out.txt", "Rhyl\n"),
+    )
+
+    if operation == operation_limit { expect change is none }
+
+    // Their change stays only if it came after the output was in place.
+    expect read_file("out.txt") == "Aber\nBala\n" or read_file("out.txt") == "Rhyl\n"
   })
 }
 
