@@ -52,21 +52,28 @@ const time_to_stop = 30s
 // Keys that have had to wait arrive together, so Escape and the next key mustn't be read as Alt.
 const screen_options = ui.Options { uses_alt: false }
 
+type Ending =
+  // The editor chose to leave, with q or Ctrl-C.
+  | quit
+  // A signal came, or the terminal's input ended.
+  | interrupted
+  | terminal_failed(LogLine)
+
 // Takes over the terminal, runs the view until it ends, and then puts the terminal back.
-fn run_on_screen(edit app: App, paths: Paths) -> ui.Ending {
+fn run_on_screen(edit app: App, paths: Paths) -> Ending {
   (ending, received) = terminal.full_screen(time_to_stop, screen => with ScreenIo = screen.io() {
     ui.run(edit app, screen_options, (edit draft, edit provider) => with ui.View = edit provider {
       // A signal is only noticed at a wait, and there's none between keys that arrived together.
       // Quitting drops the rest of them.
       if tasks.yield_now() { view.show(edit draft, paths) } else { ui.quit() }
     })
-  })
+  }) catch e {
+    return :terminal_failed("alphabet: can't use the terminal: {e}")
+  }
 
-  signal = received else return ending
-
-  // The program exits by that signal once main has returned.
-  Signals.exit_with_signal(signal)
-  :interrupted
+  // The program exits by that signal once main has returned, whatever main's own code is.
+  if received is some(signal) { Signals.exit_with_signal(signal) }
+  if ending is :quit and received is none { :quit } else { :interrupted }
 }
 
 // The editor never chose to save or to discard this work, so it goes where they can recover it.
@@ -98,17 +105,12 @@ fn main() -> u8 {
     }
   }
 
-  ending = run_on_screen(edit app, paths) catch e {
-    log_output_failure(app)
-    print_if_unsaved(app)
-    return io.report(1, "alphabet: can't use the terminal: {e}")
-  }
-
+  ending = run_on_screen(edit app, paths)
   log_output_failure(app)
-  if ending is :quit {
-    return if app.output_failure is none { 0 } else { 1 }
+  if ending is not :quit { print_if_unsaved(app) }
+  match ending {
+    :quit => if app.output_failure is none { 0 } else { 1 }
+    :interrupted => 130  // the usual code for a program that was interrupted
+    :terminal_failed(message) => io.report(1, message)
   }
-
-  print_if_unsaved(app)
-  130  // as a shell reports Ctrl-C
 }
