@@ -5,7 +5,7 @@ import ./app { App }
 import ./commands
 import ./files { Paths }
 import ./findings_panel
-import ./keys { is_early_enter }
+import ./keys
 
 const key_meanings: List<(Text, Text)> = [
   ("Tab", "go to the next panel"),
@@ -28,8 +28,8 @@ const key_meanings: List<(Text, Text)> = [
 pub fn show(edit app: App, paths: Paths) {
   match app.dialog {
     :closed => {}
-    :add_letters => add(edit app, "Add letters", as_variants: false)
-    :add_variants => add(edit app, "Add variants", as_variants: true)
+    :add_letters => add_spellings(edit app, "Add letters", as_variants: false)
+    :add_variants => add_spellings(edit app, "Add variants", as_variants: true)
     :add_reading => add_reading(edit app)
     :details => details(edit app)
     :help => help(edit app)
@@ -38,34 +38,39 @@ pub fn show(edit app: App, paths: Paths) {
   }
 }
 
-fn add(edit app: App, title: Str, as_variants: Bool) {
-  ui.dialog("add", title, () => {
-    ui.text("Type one, or several with spaces between them. A space by itself lists the space.")
-    if ui.text_input("spellings", edit app.typed, placeholder: "ch ll ŵ") or is_early_enter() {
-      app.add_typed(as_variants)
-    }
+fn add_spellings(edit app: App, title: Str, as_variants: Bool) {
+  prompt = Prompt {
+    name: "spellings",
+    title,
+    advice: "Type one, or several with spaces between them. A space by itself lists the space.",
+    example: "ch ll ŵ",
+  }
 
-    refusal_and_cancel(edit app)
-  })
+  ask(edit app, prompt, (edit answered) => answered.add_typed(as_variants))
 }
 
 fn add_reading(edit app: App) {
-  ui.dialog("add reading", "Add a reading", () => {
-    ui.text(
-      "Type its spelling, =, and the letters or variants that it sorts as, with spaces between."
-    )
-    if ui.text_input("reading", edit app.typed, placeholder: "llang = ll a n g")
-        or is_early_enter() {
-      app.add_typed_reading()
-    }
+  prompt = Prompt {
+    name: "reading",
+    title: "Add a reading",
+    advice: "Type its spelling, =, and the letters or variants that it sorts as, with spaces between.",
+    example: "llang = ll a n g",
+  }
 
-    refusal_and_cancel(edit app)
-  })
+  ask(edit app, prompt, (edit answered) => answered.add_typed_reading())
 }
 
-fn refusal_and_cancel(edit app: App) {
-  if app.notice is :warning(message) { ui.text(message, style: Style { color: :red }) }
-  if is_dismissed("cancel") { app.open(:closed) }
+// The wording of a dialog that asks for a line of text. Its widgets keep their state under `name`.
+type Prompt { name: Str, title: Str, advice: Str, example: Str }
+
+// `on_enter` either closes the dialog, or leaves a warning that says why the text was refused.
+fn ask(edit app: App, prompt: Prompt, on_enter: fn(edit App)) {
+  ui.dialog("add {prompt.name}", prompt.title, () => {
+    ui.text(prompt.advice)
+    if keys.is_entered(prompt.name, edit app.typed, prompt.example) { on_enter(edit app) }
+    if app.notice is :warning(message) { ui.text(message, style: Style { color: :red }) }
+    if keys.is_dismissed("cancel") { app.open(:closed) }
+  })
 }
 
 fn details(edit app: App) {
@@ -77,7 +82,7 @@ fn details(edit app: App) {
     gap: 1,
     () => {
       findings_panel.details(app, app.findings[app.selected_finding])
-      if is_dismissed("close") or ui.is_pressed(:enter) or is_early_enter() { app.open(:closed) }
+      if keys.is_dismissed("close") or keys.is_enter() { app.open(:closed) }
     },
   )
 }
@@ -93,7 +98,7 @@ fn help(edit app: App) {
 
     ui.separator()
     ui.label("✗ misplaced   ↻ in a circle   ? not listed   ▲▼ places moved")
-    if is_dismissed("close") or ui.is_pressed(:char('?')) { app.open(:closed) }
+    if keys.is_dismissed("close") or ui.is_pressed(:char('?')) { app.open(:closed) }
   })
 }
 
@@ -102,7 +107,7 @@ fn confirm_quit(edit app: App, paths: Paths) {
     ui.text("The order has changes that aren't saved.")
     if ui.is_pressed(:char('s'), help: "save") and commands.save(edit app, paths) { ui.quit() }
     if ui.is_pressed(:char('d'), help: "discard") { ui.quit() }
-    if is_dismissed("go back") { app.open(:closed) }
+    if keys.is_dismissed("go back") { app.open(:closed) }
     ui.key_help()
   })
 }
@@ -113,11 +118,7 @@ fn confirm_overwrite(edit app: App, paths: Paths) {
       "Someone else has changed {paths.table.display()}. Saving now would replace their changes."
     )
     if ui.is_pressed(:char('y'), help: "replace") { commands.overwrite(edit app, paths) }
-    if is_dismissed("keep theirs") { app.open(:closed) }
+    if keys.is_dismissed("keep theirs") { app.open(:closed) }
     ui.key_help()
   })
-}
-
-fn is_dismissed(meaning: Str) -> Bool {
-  ui.is_pressed(:escape, help: meaning) or ui.is_pressed(:char('c'), mods: :ctrl)
 }

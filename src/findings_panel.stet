@@ -2,7 +2,7 @@
 import extra/term_ui as ui
 import extra/tui { Run, Style }
 import ./app { App }
-import ./keys { is_early_enter }
+import ./keys
 import ./spellings
 import ./trusted { Demand, Finding, Mark, Pair }
 
@@ -20,7 +20,7 @@ pub fn show(edit app: App) {
         at => finding_rows(app, app.findings[at]),
       )
       app.select_finding(selected)
-      if ui.is_pressed(:enter, help: "all its pairs") or is_early_enter() { app.open(:details) }
+      if keys.is_enter(help: "all its pairs") { app.open(:details) }
       if app.findings[selected].row() is some(row)
           and ui.is_pressed(:char('g'), help: "go to the letter") {
         app.select(row)

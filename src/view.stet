@@ -7,6 +7,7 @@ import ./dialogs
 import ./files { Paths }
 import ./findings_panel
 import ./index_panel
+import ./keys
 import ./outline_panel
 
 // This runs again after every key, so the state changes only inside a handler.
@@ -65,9 +66,7 @@ fn shortcuts(edit app: App, paths: Paths) {
   if ui.is_pressed(:char('r')) { commands.reload_lists(edit app, paths) }
   if ui.is_pressed(:char('s'), help: "save") { _ = commands.save(edit app, paths) }
   if ui.is_pressed(:char('?'), help: "all keys") { app.open(:help) }
-  if ui.is_pressed(:char('q'), help: "quit") or ui.is_pressed(:char('c'), mods: :ctrl) {
-    commands.quit(edit app)
-  }
+  if keys.is_quit() { commands.quit(edit app) }
 }
 
 fn status_line(app: App) {
