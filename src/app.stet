@@ -1,9 +1,10 @@
 // The state of the workshop, and what the editor can do to it. It knows nothing about the screen.
 import unicode
+import ./hints { Mark }
 import ./index
 import ./outline { Move, Outline, Reading }
 import ./spellings { Spelling }
-import ./trusted { Finding, Mark }
+import ./trusted { Finding }
 import ./word_list { WordList }
 
 pub data Lists { sample: WordList = WordList {}, trusted: List<WordList> = [] }
@@ -50,13 +51,13 @@ pub type App {
   // The results are always those of the current outline and the current lists.
   claim index.is_sorted(@index, @outline, @lists.sample.words)
   claim @findings[..] == trusted.check(@outline, @lists.trusted)
-  claim @marks == trusted.marks(@findings, @outline.rows.size)
+  claim @marks == hints.marks(@findings, @outline.rows.size)
 
 pub fn App.new(take saved: Outline?, take lists: Lists = Lists {}) -> App {
   letters = saved else Outline.a_to_z()
   sorted = index.sort(letters, lists.sample.words)
   findings = trusted.check(letters, lists.trusted)
-  marks = trusted.marks(findings, letters.rows.size)
+  marks = hints.marks(findings, letters.rows.size)
   App {
     outline: letters,
     saved,
@@ -124,7 +125,7 @@ fn App.set_inputs(
   @lists = lists
   @index = Frozen.of(sorted)
   @findings = Frozen.of(trusted.check(@outline, @lists.trusted))
-  @marks = trusted.marks(@findings, @outline.rows.size)
+  @marks = hints.marks(@findings, @outline.rows.size)
   @selected_finding = 0
 }
 

@@ -2,9 +2,10 @@
 import extra/term_ui as ui
 import extra/tui { Run, Style }
 import ./app { App }
+import ./hints { Mark }
 import ./keys
 import ./spellings
-import ./trusted { Demand, Finding, Mark, Pair }
+import ./trusted { Demand, Finding, Pair }
 
 pub fn show(edit app: App) {
   if app.findings.is_empty() { return ui.panel("Trusted lists", () => all_clear(app)) }
@@ -115,13 +116,13 @@ fn advice(app: App, finding: Finding) -> Str {
 
 fn reading_hints(app: App, finding: Finding, pair: Pair) {
   if finding is :prefix(_) | :unlisted(_, _) { return }
-  for reading in pair.deciding_readings(app.outline, app.lists.trusted) {
+  for reading in hints.deciding_readings(pair, app.outline, app.lists.trusted) {
     ui.text("    Is the reading {reading.label()} right here?", style: Style { color: :yellow })
   }
 }
 
 fn nesting_hint(app: App, pair: Pair) {
-  (first, second) = pair.ignored_variants(app.outline, app.lists.trusted) else return
+  (first, second) = hints.ignored_variants(pair, app.outline, app.lists.trusted) else return
   hint = "    {spelling_at(app, first)} and {spelling_at(app, second)} count as one letter here. Should they?"
   ui.label(hint, style: Style { color: :yellow })
 }

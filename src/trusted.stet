@@ -5,7 +5,7 @@ part trusted_proofs
 
 import ./circles
 import ./collation { Rank, SortKey }
-import ./outline { Outline, Reading }
+import ./outline { Outline }
 import ./word_list { Word, WordList }
 
 // The word at position `at` in a trusted list, and the one after it.
@@ -30,9 +30,6 @@ pub type Finding =
   // These pairs can't be checked, since they're decided by a character that isn't listed.
   | unlisted(Char, List<Pair>)
 
-// How a row of the outline is involved in the findings.
-pub type Mark = clear | misplaced | in_circle
-
 // What a pair asks of the outline.
 type Verdict = nothing | order(Demand) | impossible | listing(Rank)
 
@@ -48,35 +45,6 @@ pub fn Pair.words(self, lists: [WordList]) -> (Word, Word) {
   (words[@at], words[@at + 1])
 }
 
-// Returns the rows at the first place where the pair has different variants of one letter, if that
-// comes before the base letters that decide it. Nesting them may have been the mistake.
-pub fn Pair.ignored_variants(self, letters: Outline, lists: [WordList]) -> (Size, Size)? {
-  (first_word, second_word) = @words(lists)
-  first = collation.sort_key(letters, first_word.text)
-  second = collation.sort_key(letters, second_word.text)
-  at = try collation.first_mismatch(first.forms, second.forms)
-  if first.bases[at] != second.bases[at] or first.bases == second.bases { return none }
-  (first.forms[at], second.forms[at])
-}
-
-// Returns the readings that the pair's two deciding letters came from, each once.
-pub fn Pair.deciding_readings(self, letters: Outline, lists: [WordList]) -> List<Reading> {
-  (first, second) = @words(lists)
-  first_key = collation.sort_key(letters, first.text)
-  position = match first_key.difference(collation.sort_key(letters, second.text)) {
-    :base(at) | :variant(at) => at
-    :length | :tie => return []
-  }
-
-  var readings = List<Reading>()
-  for word in [first, second] {
-    :listed(item) = collation.unit_behind(letters, word.text, position) else continue
-    if letters.reading_at(item) is some(reading) { readings.push_unique(reading) }
-  }
-
-  readings
-}
-
 // Returns a row that the finding would have further up, if it's about rows.
 pub fn Finding.row(self) -> Size? {
   match self {
@@ -84,22 +52,6 @@ pub fn Finding.row(self) -> Size? {
     :misplaced(evidence) => evidence.demand.earlier
     :prefix(_) | :unlisted(_, _) => none
   }
-}
-
-// Returns a mark for each row. A circle outweighs a misplacement.
-pub fn marks(findings: [Finding], row_count: Size) -> List<Mark> {
-  var by_row = List.filled(row_count, Mark.clear)
-  for finding in findings {
-    match finding {
-      :circle(steps) => for step in steps { by_row[step.demand.earlier] = :in_circle }
-      :misplaced(evidence) => for row in [evidence.demand.earlier, evidence.demand.later] {
-        if by_row[row] is :clear { by_row[row] = :misplaced }
-      }
-      :prefix(_) | :unlisted(_, _) => {}
-    }
-  }
-
-  by_row
 }
 
 pub fn Demand.is_met(self) -> Bool { @earlier < @later }
