@@ -44,7 +44,7 @@ pub fn unmet_on_circles(demands: [Demand], row_count: Size) -> Set<Demand> {
     }
 
     reached = rows_reached(leads_to, later)
-    prove is_closed(reached, demands)
+    prove has_no_way_out(reached, demands)
     prove every ring: List<Demand> {
       if is_circle(ring) and every step in ring { demands.has(step) } {
         every step in ring { step.later != later or reached.has(step.earlier) }
@@ -63,7 +63,7 @@ fn rows_reached(leads_to: graph.Graph, start: Size) -> Set<Size> {
   require start < leads_to.node_count
   claim result.has(start)
   claim every demands: List<Demand> {
-    if has_edges(leads_to, demands) { is_closed(result, demands) }
+    if has_edges(leads_to, demands) { has_no_way_out(result, demands) }
   }
 
   rows = leads_to.reachable([start])
@@ -77,14 +77,14 @@ fn rows_reached(leads_to: graph.Graph, start: Size) -> Set<Size> {
 }
 
 // Whether no demand leads out of these rows.
-spec fn is_closed(rows: Set<Size>, demands: [Demand]) -> Bool {
+spec fn has_no_way_out(rows: Set<Size>, demands: [Demand]) -> Bool {
   every demand in demands {
     if rows.has(demand.earlier) { rows.has(demand.later) }
   }
 }
 
 proof fn circle_stays_inside(ring: [Demand], rows: Set<Size>, demands: [Demand]) {
-  require is_circle(ring), is_closed(rows, demands), every step in ring { demands.has(step) }
+  require is_circle(ring), has_no_way_out(rows, demands), every step in ring { demands.has(step) }
   claim if any step in ring { rows.has(step.later) } {
     every step in ring { rows.has(step.earlier) }
   }

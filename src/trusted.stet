@@ -19,9 +19,9 @@ pub data Evidence { demand: Demand, pairs: List<Pair> }
 
 // Each step's later row is the next step's earlier one, and the last leads back to the first, so no
 // order can meet them all.
-pub type Circle = List<Evidence> where is_closed(it)
+pub type Circle = List<Evidence> where joins_up(it)
 
-fn is_closed(steps: [Evidence]) -> Bool {
+fn joins_up(steps: [Evidence]) -> Bool {
   steps.size >= 2 and every at, step in steps {
     step.demand.later == steps[(at + 1) % steps.size].demand.earlier
   }
@@ -115,9 +115,12 @@ fn unmet_demands(demands: Map<Demand, List<Pair>>, row_count: Size) -> List<Find
 
   leads_to = circles.graph_of(demands.keys(), row_count)
   circular = circles.unmet_on_circles(demands.keys(), row_count)
-  var closed = List<Finding>(), misplaced = List<Finding>(), explained = Set<Demand>()
+  var found_circles = List<Finding>(), misplaced = List<Finding>(), explained = Set<Demand>()
   for demand, pairs in demands {
-    invariant every finding in closed { finding.is_drawn_from(demands) and finding is :circle(_) }
+    invariant every finding in found_circles {
+      finding.is_drawn_from(demands) and finding is :circle(_)
+    }
+
     invariant every finding in misplaced {
       finding.is_drawn_from(demands)
         and finding is :misplaced(evidence)
@@ -126,7 +129,7 @@ fn unmet_demands(demands: Map<Demand, List<Pair>>, row_count: Size) -> List<Find
 
     invariant every seen, its_pairs in demands {
       if explained.has(seen) {
-        any finding in closed { finding.has_evidence(seen, its_pairs) }
+        any finding in found_circles { finding.has_evidence(seen, its_pairs) }
       }
     }
 
@@ -143,7 +146,7 @@ fn unmet_demands(demands: Map<Demand, List<Pair>>, row_count: Size) -> List<Find
         else panic("a demand on a circle has a way back")
       circle = circle_through(demand, way_back, demands)
       explained.extend(circle.map(step => step.demand))
-      closed.push(:circle(circle))
+      found_circles.push(:circle(circle))
     } else {
       misplaced.push(:misplaced(Evidence { demand, pairs }))
     }
@@ -151,13 +154,13 @@ fn unmet_demands(demands: Map<Demand, List<Pair>>, row_count: Size) -> List<Find
 
   prove every ring: List<Demand> {
     if circles.is_circle(ring) and every step in ring { demands.has(step) } {
-      show_circle(closed + misplaced, ring)
+      show_circle(found_circles + misplaced, ring)
     }
   } by {
     circles.one_is_unmet(ring)
   }
 
-  closed + misplaced
+  found_circles + misplaced
 }
 
 // `way_back` has the rows from the later one of `first` to its earlier one.
