@@ -101,15 +101,32 @@ To sort by it:
 NOTES.md says what happens to characters that aren't listed.
 
 ## Limits
+**Names and letters**
+- A name that begins with `#`, such as `#1 Road`, is taken for a comment, and never reaches the output.
+- A name with an unlisted letter is written to the output without a warning, so with a to z, Écija follows Zed. The only sign is the `é?` on its row.
+- An invisible character can misplace a name, with no `?`. A soft hyphen after the C of Chwilog parts the `ch`. A line with only a zero-width space counts as a name, and so does a comment that follows a left-to-right mark.
+- A listed `-` doesn't match a no-break hyphen or a dash, and a listed space doesn't match a thin space or a tab.
+
+**Readings**
 - A reading can't be confined to the start of a word. It matches anywhere.
 - A part can't contain a space.
-- After a signal such as SIGTERM, the program has 30 seconds to finish the key that it's on and print the unsaved table. If that one key takes longer, the unsaved order is lost. With 100,000 names in the index and as many in a trusted list, a move takes that long at about 5,000 readings, or fewer on a slow machine.
-- Closing the window loses unsaved work. There's no recovery file or backup.
-- If the table's folder or the output's is missing, that's reported at the first save. You can make the folder and save again.
-- The output isn't written if it's the table, the index's own file or a trusted list, if it begins with a table's heading, or if it's an ordinary file that can't be read. The table is still saved.
-- An ordinary file is read whole before the output replaces it, which takes about three times its size in memory.
-- The output can't be a pipe. A device such as /dev/tty is written directly, so it may get only a part.
+- A reading with a curly apostrophe, such as a pasted `ng‘ = n g'`, stops that apostrophe from matching `o'` or `g'` in every name. The dialog doesn't warn of this, so type the plain one.
+- While `ı` is a letter, `Iraq = ı r a k` misses the name Iraq, since the reading is listed as `iraq` and the name is read as `ıraq`. Type `ıraq` instead.
+
+**Files**
 - A list can't come from standard input, but it may be given as `<(command)`.
+- An empty index empties the output, as it does if the command in `-i <(command)` fails. If you save on quitting, you see no notice of that.
+- Damage to the table from outside can go unnoticed. A table that's cut short at a row, or in a reading's parts, opens as a smaller order. If it's deleted after a save, `q` quits without asking, and the order is gone.
+- If the table's folder or the output's is missing, that's reported at the first save. You can make the folder and save again.
+- The output isn't written if it's the table, the index's own file or a trusted list, if it begins with a table's heading, or if it's an ordinary file that can't be read. The table is still saved. A file that you give through `<(command)` isn't protected in this way.
+- The output can't be a pipe. A device such as /dev/tty is written directly, so it may get only a part.
+- Saves by two workshops take turns, and so do their outputs. If both write the same output, it has the whole index of whichever went last. But if another program writes the table or the output in the instant between a save's last look and its end, that change can still be lost.
+- Closing the window loses unsaved work. There's no recovery file or backup.
+
+**Time and memory**
+- Each press of `J` or `K` sorts everything again, so moving a letter 20 places takes 20 sorts. With 100,000 names in the index and as many in a trusted list, each takes about half a second, or up to four times that with 200 readings.
+- After a signal such as SIGTERM, the program has 30 seconds to finish the key that it's on and print the unsaved table. If that one key takes longer, the unsaved order is lost. With those 100,000 names, a move takes that long at about 5,000 readings, or fewer on a slow machine.
+- An ordinary file is read whole before the output replaces it, which takes about three times its size in memory.
 
 ## What's proved
 The proofs begin with the words and the table as they were last read, and end before the screen. So these are only tested: passing on each file that the command line names, finding its words or its rows, turning a key or what was typed into an edit, and drawing the results. The proofs don't rule out a panic, and they rely on the claims of Stet's own libraries, such as its sort and its graph search.
@@ -141,10 +158,8 @@ The proofs begin with the words and the table as they were last read, and end be
 - With `--output`, the program tries to write the output after each successful save, including one by `y`, and at no other time.
 - Each save records whether its attempt at the output succeeded, and one that makes no attempt leaves that record alone. The message and the exit code that follow from it are only tested.
 - The output has each word of the index once, in the order that was just saved, with LF after each and nothing else. Those are the words that were last read, so press `r` first if you've edited the index's file. That no word contains a line break, that the output is never left half written, and the notice, are only tested.
-- The output is only written after the system has said that it's not the same file as the table, the index or any trusted list. That doesn't protect a file that you give through `<(command)`.
+- The output is only written after the system has said that it's not the same file as the table, the index or any trusted list.
 - An ordinary file is only replaced by the output after it has been read and found to have no table's heading, and any text that opens as a table has one. That a damaged table is recognized too, and that other files are replaced, are only tested.
-
-Saves by two workshops take turns, and so do their outputs. If both write the same output, it has the whole index of whichever went last. But if another program writes the table or the output in the instant between a save's last look and its end, that change can still be lost.
 
 ## What's only tested
 - The index's order, the pairs that are blamed and the circles are also compared with a model that tries every order of a small alphabet, and the circles with a second one on a to z. Editing, undo and redo are compared with a third, which has readings too.
@@ -153,4 +168,4 @@ Saves by two workshops take turns, and so do their outputs. If both write the sa
 - The output is tested with power cuts, disk faults, two editors at once, links, a missing folder, and files that are tables or nearly so. For 100,000 names, it's compared byte for byte with an independent sort.
 - That a signal prints the unsaved table is tested behind thousands of waiting keys.
 - Reading the lists is tested with every kind of line break, and `r` with files, links and pipes.
-- The screen and its keys are tested with examples and with random keys, and by scrolling through long lists of words, problems and pairs. Keys that arrive together are compared with the same keys one at a time, in every panel and dialog. With 100,000 names in the index and as many in a trusted list, a move takes about half a second, or about four times that with 200 readings.
+- The screen and its keys are tested with examples and with random keys, and by scrolling through long lists of words, problems and pairs. Keys that arrive together are compared with the same keys one at a time, in every panel and dialog.
