@@ -1,23 +1,17 @@
 # Alphabet Order Workshop
-A full-screen terminal program for working out a language's sorting order. You arrange its letters in an outline, including letters of several keystrokes such as `ch`, and nest variants such as `â` under the letters that they sort with. A reading such as `ß = s s` makes a spelling sort as other letters. After each change, a sample index is sorted again, and lists that you trust show which placements are wrong. The finished order is saved as a table, and the sorted index can be written out with it.
+This is a full-screen terminal program for an editor whose index of names comes out in an order that readers don't recognize. It helps you work out the language's sorting order, and then writes the index in that order.
 
-    stet build
-    tmp/main TABLE [--index FILE] [--trusted FILE]... [--output FILE]
-
-`--trusted` may be repeated, but a second `--index` or `--output` is a bad command line, which exits with 2.
-
-TABLE is opened if it's there, and otherwise you start from a to z. The index and the trusted lists are UTF-8, with a word or a name on each line. Blank lines and lines that begin with `#` are skipped. The index may be in any order, and each trusted list is in the order that readers expect.
-
-With `--output FILE`, or `-o FILE`, each save of the table also writes the sorted index to FILE, even while the trusted lists disagree. It needs `--index`. FILE is created or replaced without asking, unless it holds a table, and is never left half written. It's UTF-8, with each name as it was typed, in the order on the screen, on a line that ends with LF.
-
-If the latest attempt to write FILE failed or was refused, then quitting, even by discarding, leaves a line on standard error with FILE and the reason, and exits with 1. A signal leaves that line too. A later success clears it.
+You arrange the letters in an outline. A letter may be a group of several keystrokes, such as `ch`, and a variant such as `â` is nested under the letter that it sorts with. After each change, the index is sorted again, and word lists that you trust show which placements are wrong. The finished order is saved as a table.
 
 ## Try it
-This draft of the Welsh alphabet has two mistakes.
+This draft of the Welsh alphabet has two mistakes. To open a copy of it with an index and two trusted lists, run these commands from the project's top folder.
 
+    stet build
     cd examples/welsh
     cp draft.csv ../../tmp/welsh.csv
     ../../tmp/main ../../tmp/welsh.csv -i places.txt -t atlas.txt -t dictionary.txt -o ../../tmp/places.txt
+
+The outline is on the left of the screen, and the index is on the right, above this panel.
 
 ```
 ╭ Trusted lists: 2 problems ───────────────────────────────╮
@@ -30,14 +24,14 @@ This draft of the Welsh alphabet has two mistakes.
 │  angel before aha  dictionary.txt:4                      │
 ```
 
-1. No move can mend the circle, because a letter is missing. Select `l`, press `a`, type `ll` and press Enter.
+1. No move can mend the circle, because a letter is missing. Select `l` with the arrow keys, press `a`, type `ll` and press Enter.
 2. Select `ng`, and press `K` until it's above `h`.
 3. The lists now agree. Press `s` to save the table and write the 30 sorted names to tmp/places.txt, and `q` to quit.
 
 ## Readings
-A reading is a listed spelling with no place of its own. It sorts as its parts, which are one or more of the outline's letters or variants.
+A reading, such as `ß = s s`, is a listed spelling with no place of its own. It sorts as its parts, which are one or more of the outline's letters or variants.
 
-The `ng` in Bangor and Llangefni is n and g. So the right Welsh alphabet, which you saved above, puts Bangor ahead of Bala, and shows the circle n < ng < n.
+The `ng` in Bangor and Llangefni is n and g. So the right Welsh alphabet, which you saved above, puts Bangor ahead of Bala, and shows the circle n < ng < n. To see that, run this from the same folder.
 
     ../../tmp/main ../../tmp/welsh.csv -i towns.txt -t towns.txt -o ../../tmp/towns.txt
 
@@ -46,6 +40,19 @@ The `ng` in Bangor and Llangefni is n and g. So the right Welsh alphabet, which 
 3. Press `s`, and tmp/towns.txt has the names in the trusted order.
 
 A reading may match more words than you meant: `ngor = n g o r` mends Bangor, but misreads angor. So if a letter that came from a reading decides a misplaced or circular pair, a line under the pair gives that reading.
+
+## Using your own files
+    tmp/main TABLE [--index FILE] [--trusted FILE]... [--output FILE]
+
+TABLE is opened if it's there, and otherwise you start from a to z. The index and the trusted lists are UTF-8, with a word or a name on each line. Blank lines and lines that begin with `#` are skipped. The index may be in any order, and each trusted list is in the order that readers expect.
+
+The options' short forms are `-i`, `-t` and `-o`. `--trusted` may be repeated, but a second `--index` or `--output` is a bad command line, which exits with 2.
+
+You may save while the trusted lists still disagree. If someone else has created, changed or damaged the table meanwhile, you're asked first, and only `y` replaces it.
+
+With `--output FILE`, which needs `--index`, each save of the table also writes the sorted index to FILE. It has the words that were last read, so press `r` first if you've edited the index's file. FILE is created or replaced without asking, unless it holds a table, and is never left half written. It's UTF-8, with each name as it was typed, in the order on the screen, on a line that ends with LF.
+
+If the latest attempt to write FILE failed or was refused, then quitting, even by discarding, leaves a line on standard error with FILE and the reason, and exits with 1. A signal leaves that line too. A later success clears it.
 
 ## Keys
 | Key | What it does |
@@ -129,43 +136,59 @@ NOTES.md says what happens to characters that aren't listed.
 - An ordinary file is read whole before the output replaces it, which takes about three times its size in memory.
 
 ## What's proved
-The proofs begin with the words and the table as they were last read, and end before the screen. So these are only tested: passing on each file that the command line names, finding its words or its rows, turning a key or what was typed into an edit, and drawing the results. The proofs don't rule out a panic, and they rely on the claims of Stet's own libraries, such as its sort and its graph search.
+Stet proves these statements for every input. The proofs begin with the words and the table as they were last read, and end before the screen. They don't rule out a panic, and they rely on the claims of Stet's own libraries, such as its sort and its graph search.
 
 **Splitting and sorting**
 - Splitting covers the whole word, and at each step takes the longest listed letter, variant or reading that matches. If none matches, it takes one character as unlisted. The index and the trusted lists use the same split.
 - A plain apostrophe or space in a spelling also matches the kinds given under "The table", and no others. So it doesn't match a backtick or `´`.
-- A word is compared by all of its pieces, apart from unlisted characters that are skipped. Which characters are skipped is only tested. So is preparing the word: joining its accents and putting it in lower case, with the rule for `I`.
+- A word is compared by all of its pieces, apart from unlisted characters that are skipped.
 - A reading counts as exactly its parts, in their order, wherever they now are in the outline.
 - Two words are compared by their base letters in dictionary order, and by their variants only if the base letters match throughout.
-- The index has each word of the sample once, in that order, and words that tie are in their file's order.
+- The index has each of its words once, in that order, and words that tie are in their file's order.
 
 **The outline**
-- It never lists a spelling twice, even as a reading. Every variant has a letter, and every part of every reading is a listed letter or variant.
+- The outline never lists a spelling twice, even as a reading. Every variant has a letter, and every part of every reading is a listed letter or variant.
 - A reading is accepted exactly when its spelling is new and its parts are letters or variants, and it goes last. Deleting a letter or a variant is refused exactly when it's a part of a reading. Changing the letters leaves the readings as they were, and the reverse.
-- Moving, nesting and unnesting lose no spelling, and deleting removes only the one that was chosen. The order and the nesting that they leave are only tested, and so are undo and redo.
-- Adding puts in all the new spellings or none, and leaves the other rows as they were. That a new spelling is accepted, and where it goes, are only tested.
+- Moving, nesting and unnesting lose no spelling, and deleting removes only the one that was chosen.
+- Adding puts in all the new spellings or none, and leaves the other rows as they were.
 
 **The trusted lists**
 - If the check finds no problem, no word of a list sorts ahead of any word before it. Words that tie agree in either order, so the index may have them the other way around.
-- Each pair of neighbors that disagrees with the outline is in some problem. A pair really disagrees if it's shown as a misplacement, or as a word that's listed before its own beginning. That an unlisted letter is only blamed for pairs that it decides is only tested. So is finding the readings to give under a pair.
+- Each pair of neighbors that disagrees with the outline is in some problem. A pair really disagrees if it's shown as a misplacement, or as a word that's listed before its own beginning.
 - If pairs of neighbors demand a circle of listed letters, of any length, then a circle is among the problems, and none of those demands is called a plain misplacement. Words aren't compared across a pair that an unlisted letter decides, so a circle or a misplacement may stay hidden until that letter is listed.
-- Each step of a circle has at least one pair from the lists, and its pairs really make that demand. That the steps join up is checked for each circle as it's found. That the circle is the shortest is only tested.
+- Each step of a circle has at least one pair from the lists, and its pairs really make that demand.
 - After any change, undo or `r`, the index and the problems are those of the current outline and lists.
 
 **Saving**
 - The program writes files only to save the table and to write the output.
-- Unless you press `y`, a save goes ahead only if there's no file, or the file is a valid table with either the order that you're saving or the one that you last opened or saved. Remembering that order, what's written to the table, and when the order is called saved, are only tested.
+- Unless you press `y`, a save goes ahead only if there's no file, or the file is a valid table with either the order that you're saving or the one that the workshop remembers opening or saving.
 - With `--output`, the program tries to write the output after each successful save, including one by `y`, and at no other time.
-- Each save records whether its attempt at the output succeeded, and one that makes no attempt leaves that record alone. The message and the exit code that follow from it are only tested.
-- The output has each word of the index once, in the order that was just saved, with LF after each and nothing else. Those are the words that were last read, so press `r` first if you've edited the index's file. That no word contains a line break, that the output is never left half written, and the notice, are only tested.
+- Each save records whether its attempt at the output succeeded, and one that makes no attempt leaves that record alone.
+- The output has each word of the index once, in the order that was just saved, with LF after each and nothing else.
 - The output is only written after the system has said that it's not the same file as the table, the index or any trusted list.
-- An ordinary file is only replaced by the output after it has been read and found to have no table's heading, and any text that opens as a table has one. That a damaged table is recognized too, and that other files are replaced, are only tested.
+- An ordinary file is only replaced by the output after it has been read and found to have no table's heading, and any text that opens as a table has one.
+
+One more rule isn't proved, but is checked each time that a circle is found: its steps join up.
 
 ## What's only tested
-- The index's order, the pairs that are blamed and the circles are also compared with a model that tries every order of a small alphabet, and the circles with a second one on a to z. Editing, undo and redo are compared with a third, which has readings too.
+**Reading and sorting**
+- Tests cover passing on each file that the command line names, and finding its words or its rows. They try every kind of line break, and `r` with files, links and pipes.
+- Tests cover how a word is prepared, which means joining its accents and putting it in lower case, with the rule for `I`. They also cover which unlisted characters are skipped.
 - How names are read is compared with a model of the rules under "The table", with and without readings, through edits, undo and redo. That covers the index, the splits on the screen and the pairs that are blamed.
-- A saved table opens as the same order, with the same readings. Saving is tested with crashes, disk faults, two editors at once, and files that someone else has created, changed or damaged.
-- The output is tested with power cuts, disk faults, two editors at once, links, a missing folder, and files that are tables or nearly so. For 100,000 names, it's compared byte for byte with an independent sort.
+
+**The outline**
+- A model of editing checks the order and the nesting that each edit leaves, that a new spelling is accepted and where it goes, and undo and redo.
+
+**The trusted lists**
+- Tests check that an unlisted letter is only blamed for pairs that it decides, that a circle is the shortest, and which readings are given under a pair.
+- The index's order, the pairs that are blamed and the circles are compared with a model that tries every order of a small alphabet, and the circles with a second one on a to z.
+
+**Saving**
+- Tests check what's written to the table, that it opens as the same order with the same readings, that the workshop remembers that order, and when the order is called saved. They try crashes, disk faults, two editors at once, and files that someone else has created, changed or damaged.
+- Tests check that the output is never left half written, that no word in it contains a line break, that a damaged table is kept from it too, and that other files are replaced. They try power cuts, disk faults, two editors at once, links, devices, pipes and a missing folder. For 100,000 names, the output is compared byte for byte with an independent sort.
+- Tests check the notice after a save, and the message and the exit code after an output that wasn't written.
 - That a signal prints the unsaved table is tested behind thousands of waiting keys.
-- Reading the lists is tested with every kind of line break, and `r` with files, links and pipes.
-- The screen and its keys are tested with examples and with random keys, and by scrolling through long lists of words, problems and pairs. Keys that arrive together are compared with the same keys one at a time, in every panel and dialog.
+
+**The screen**
+- Turning keys and typing into edits, and drawing the results, are tested with examples and with random keys, and by scrolling through long lists of words, problems and pairs. Keys that arrive together are compared with the same keys one at a time, in every panel and dialog.
+- The two Welsh examples above are run as a test.
